@@ -1,0 +1,75 @@
+// Reads the words of a request. Each function returns none if its text is malformed or out of
+// range.
+import ./declaration { Fields, Leads, Name, RunId, max_leads }
+import ./grid { Axis, Grid, Latitude, Longitude, Spacing, max_points }
+import ./hours { Lead }
+
+type Degrees = Decimal(6)
+
+// Such as fine@2027-01-07T06Z.
+pub fn run_id(text: Str) -> RunId? {
+  (model, issued) = text.cut('@')
+  RunId { model: try Name.of(model), issued: try hours.parse(try issued) }
+}
+
+// Such as temp,rain.
+pub fn fields(text: Str) -> Fields? {
+  var names = List<Name>()
+  for name in text.split(',') { names.push(try Name.of(name)) }
+
+  Fields.of(names)
+}
+
+pub fn lead(text: Str) -> Lead? { Lead.of(try text.parse_digits(10)) }
+
+// Such as 0..48,51..120/3,144.
+pub fn leads(text: Str) -> Leads? {
+  var all = List<Lead>()
+  for part in text.split(',') {
+    range = split_range(part)
+    first = try lead(range.first)
+    last = try lead(range.last)
+    step = try lead(range.step)
+    if step == 0 or last < first or (last - first) % step != 0 { return none }
+    for each in first..=last by step { all.push(each) }
+
+    if all.size > max_leads { return none }
+  }
+
+  Leads.of(all)
+}
+
+// Such as 50..52/0.5 and -2..1/0.5.
+pub fn grid_of(latitudes: Str, longitudes: Str) -> Grid? {
+  rows = split_range(latitudes)
+  columns = split_range(longitudes)
+  parsed = Grid {
+    latitudes: try Axis.spanning(
+      try latitude(rows.first),
+      try latitude(rows.last),
+      try spacing(rows.step),
+    ),
+    longitudes: try Axis.spanning(
+      try longitude(columns.first),
+      try longitude(columns.last),
+      try spacing(columns.step),
+    ),
+  }
+
+  if parsed.point_count() <= max_points { parsed } else { none }
+}
+
+fn latitude(text: Str) -> Latitude? { Latitude.of((try Degrees.read(text)).units) }
+
+fn longitude(text: Str) -> Longitude? { Longitude.of((try Degrees.read(text)).units) }
+
+fn spacing(text: Str) -> Spacing? { Spacing.of((try Degrees.read(text)).units) }
+
+data RangeText { first: Str, last: Str, step: Str }
+
+// Splits FIRST..LAST/STEP, of which only FIRST is required.
+fn split_range(text: Str) -> RangeText {
+  (ends, step) = text.cut('/')
+  (first, last) = ends.cut_text("..")
+  RangeText { first, last: last else first, step: step else "1" }
+}

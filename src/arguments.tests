@@ -1,0 +1,24 @@
+test "a run is named by its model and the hour of its issue" {
+  expect run_id("fine_2@1970-01-01T06Z") == RunId { model: "fine_2", issued: 6 }
+  expect run_id(each("fine", "@1970-01-01T06Z", "Fine@1970-01-01T06Z", "fine@6")) is none
+}
+
+test "fields are distinct names" {
+  expect fields("temp,rain") is some(names) and names == ["temp", "rain"]
+  expect fields(each("", "temp,", "temp,rain,temp", "a=b", "x".repeat(33))) is none
+}
+
+test "leads are ranges that keep rising" {
+  expect leads("0..2,6..12/3,24") is some(all) and all == [0, 1, 2, 6, 9, 12, 24]
+  expect leads("1..512") is some(most) and most.size == 512
+  expect leads(each("", "3..1", "0..4/3", "0..4/0", "0..3,3", "6,3", "-1", "10000", "0..512"))
+    is none
+}
+
+test "a grid's ranges end on a point, and stay on the globe" {
+  expect grid_of("50..52/0.5", "-2..1")?.point_count() == 20
+  expect grid_of("-90..90/0.25", "0..359.75/0.25")?.point_count() == 1_038_240
+  expect grid_of(each("52..50", "50..52/0.3", "50..91", "50..52/0", "0.0000001"), "0..1") is none
+  expect grid_of("0..1", each("-181..0", "0..361", "-180..181", "")) is none
+  expect grid_of("-90..90/0.1", "0..359.9/0.1") is none
+}
