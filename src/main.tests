@@ -6,8 +6,11 @@ with scenarios
 const fine = "fine@2027-01-07T06Z"
 const begin_fine = "BEGIN {fine} lat=50..51 lon=0..1 hours=0..2 fields=temp,rain"
 
+fn token_of(producer: Str) -> Text { "made-up-token-of-{producer}" }
+
 fn with_server(scenario: fn()) {
-  scenarios.run(main, settings: ["--listen", "127.0.0.1:8090"], scenario)
+  tokens = "TOKENS=ann:{token_of("ann")},bo:{token_of("bo")}"
+  scenarios.run(main, settings: [tokens, "--listen", "127.0.0.1:8090"], scenario)
 }
 
 // Sends a request on the named connection, which stays open. Returns the reply, which is empty if
@@ -16,12 +19,24 @@ fn send(connection: Str, request: Str) -> Text {
   write_bytes(connection, "{request}\n", 10s).bytes().utf8_lossy().trim_end()
 }
 
+fn sign_in(connection: Str, producer: Str = "ann") {
+  expect send(connection, "AUTH {token_of(producer)}") == "OK {producer}"
+}
+
 // ## Connections
 
 test "a line that isn't a command closes the connection, and the lines after it aren't run" {
   with_server(() => {
     reply = write_bytes("stranger", "HELLO\n{begin_fine}\n", 1s)
     expect reply.bytes() == "ERR unknown_command\n"
+    expect reply.is_closed()
+  })
+}
+
+test "a wrong token closes the connection" {
+  with_server(() => {
+    reply = write_bytes("stranger", "AUTH guess\nAUTH {token_of("ann")}\n", 1s)
+    expect reply.bytes() == "ERR bad_token\n"
     expect reply.is_closed()
   })
 }
@@ -40,10 +55,24 @@ test "a shutdown doesn't wait for an idle client" {
 
 test "a run can be begun again, even after a power failure, but only as it was declared" {
   with_server(() => {
+    sign_in("ann")
     expect send("ann", begin_fine) == "OK 6"
     power_loss()
     start([])
+    sign_in("ann again")
     expect send("ann again", begin_fine.replace("0..2", "0..3")) == "ERR conflict"
     expect send("ann again", begin_fine) == "OK 6"
+  })
+}
+
+test "only the producer who began a run can touch it" {
+  with_server(() => {
+    sign_in("ann")
+    sign_in("bo", "bo")
+    expect send("ann", begin_fine) == "OK 6"
+    for request in [begin_fine] {
+      expect send("stranger", request) == "ERR not_signed_in"
+      expect send("bo", request) == "ERR not_yours"
+    }
   })
 }

@@ -1,10 +1,20 @@
 // Why a request was rejected. The client gets "ERR" and the case's name.
 pub type Rejection =
   | unknown_command
+  | bad_token
+  | try_later  // This address has sent too many wrong tokens.
+  | not_signed_in
   | bad_arguments  // There are too many or too few, or a label is wrong.
   | bad_run        // It isn't a model's name, an @ and an hour.
   | bad_grid
   | bad_hours
   | bad_fields
-  | conflict  // The run was begun with a different declaration.
-  | full      // The server has as many runs as it can hold.
+  | not_yours  // Another producer began the run.
+  | conflict   // The run was begun with a different declaration.
+  | full       // The server has as many runs as it can hold.
+
+// After these, the client may be speaking another protocol or guessing at tokens, so its later
+// lines mustn't run.
+pub fn Rejection.ends_connection(self) -> Bool {
+  self is :unknown_command | :bad_token | :try_later
+}

@@ -7,7 +7,7 @@ import ./rejection { Rejection }
 const max_runs = 500
 
 // A producer's transaction.
-data Load { declaration: Declaration }
+data Load { producer: Text, declaration: Declaration }
 
 pub type State { loads: store.Table<RunId, Load> = store.Table() }
 
@@ -19,13 +19,19 @@ pub State is saved_state.Stored {
   fn rules(_before: State, _after: State, edit _tx: saved_state.Tx) {}
 }
 
+fn State.own_load(self, producer: Str, id: RunId) -> Load? {
+  load = try @loads.get(id)
+  if load.producer != producer { fail Rejection.not_yours }
+  load
+}
+
 // Beginning a run again with the same declaration changes nothing, so a producer can retry.
-pub fn State.begin(edit self, id: RunId, declaration: Declaration) {
-  if @loads.get(id) is some(load) {
+pub fn State.begin(edit self, producer: Str, id: RunId, declaration: Declaration) {
+  if @own_load(producer, id) is some(load) {
     if load.declaration != declaration { fail Rejection.conflict }
     return
   }
 
   if @loads.size() >= max_runs { fail Rejection.full }
-  @loads.insert(id, Load { declaration })
+  @loads.insert(id, Load { producer, declaration })
 }

@@ -1,11 +1,12 @@
 // Handles one connection: it reads each line, carries out its request, and sends the reply.
 import error
 import net
+import server/auth_throttle
+import server/config
 import server/listener
-import server/rules
+import ./producing
 import ./protocol
 import ./rejection { Rejection }
-import ./state { database }
 
 const max_line_size = 64 << 10
 
@@ -16,15 +17,17 @@ pub const options: listener.Options = listener.Options {
   files_per_connection: 0,
 }
 
-pub fn handle_connection(edit connection: listener.Connection) {
+type Session { producer: Text? = none }
+
+pub fn handle_connection(edit connection: listener.Connection, tokens: config.Tokens) {
+  var session = Session {}
   loop {
     connection.mark_idle()  // A shutdown doesn't wait for a connection that is between requests.
     line = connection.read_line(max_line_size)
-    reply = respond(line) catch e {
+    reply = session.respond(connection.socket, tokens, line) catch e {
       match e {
         Rejection(reason) => {
-          // The client may be speaking another protocol, so its later lines mustn't run.
-          if reason is :unknown_command { return connection.send("ERR {reason.name}\n") }
+          if reason.ends_connection() { return connection.send("ERR {reason.name}\n") }
           "ERR {reason.name}"
         }
         error.Error(failure) => {
@@ -38,12 +41,22 @@ pub fn handle_connection(edit connection: listener.Connection) {
   }
 }
 
-fn respond(line: [u8]) -> Text {
+fn Session.respond(edit self, socket: net.Conn, tokens: config.Tokens, line: [u8]) -> Text {
   match protocol.parse(line) {
-    :begin(id, declaration) => {
-      database.change(rules.no_caller(), (state, _) => state.begin(id, declaration))
-      "OK {declaration.piece_count()}"
+    :sign_in(token) => {
+      name = token_owner(socket, tokens, token)
+      @producer = name
+      "OK {name}"
     }
+    :produce(request) => producing.respond(@producer else fail Rejection.not_signed_in, request)
+  }
+}
+
+fn token_owner(socket: net.Conn, tokens: config.Tokens, token: Str) -> Text {
+  match auth_throttle.verify_token_text(socket, token, tokens) {
+    :valid(name) => name
+    :invalid => fail Rejection.bad_token
+    :try_later => fail Rejection.try_later
   }
 }
 

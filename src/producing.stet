@@ -1,0 +1,13 @@
+// Carries out a producer's requests. A change gets its reply only once it's safely on disk.
+import server/rules
+import ./protocol { ProducerRequest }
+import ./state { database }
+
+pub fn respond(producer: Str, request: ProducerRequest) -> Text {
+  match request {
+    :begin(id, declaration) => {
+      database.change(rules.no_caller(), (state, _) => state.begin(producer, id, declaration))
+      "OK {declaration.piece_count()}"
+    }
+  }
+}
