@@ -3,6 +3,7 @@
 import ./declaration { Fields, Leads, Name, RunId, max_leads }
 import ./grid { Axis, Grid, Latitude, Longitude, Spacing, max_points }
 import ./hours { Lead }
+import ./values { Piece, Value }
 
 type Degrees = Decimal(6)
 
@@ -57,6 +58,17 @@ pub fn grid_of(latitudes: Str, longitudes: Str) -> Grid? {
   }
 
   if parsed.point_count() <= max_points { parsed } else { none }
+}
+
+// Numbers with spaces between them.
+pub fn piece(text: Str) -> Piece? {
+  var all = List<Value>()
+  for word in text.words() {
+    if all.size == max_points { return none }
+    all.push(try values.parse(word))
+  }
+
+  Frozen.of(all)
 }
 
 fn latitude(text: Str) -> Latitude? { Latitude.of((try Degrees.read(text)).units) }

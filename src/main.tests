@@ -41,6 +41,15 @@ test "a wrong token closes the connection" {
   })
 }
 
+test "only a producer may send a long line" {
+  with_server(() => {
+    request = "PUT {fine} temp 0{" 1".repeat(40_000)}"
+    expect send("stranger", request) == "ERR too_long"
+    sign_in("ann")
+    expect send("ann", request) == "ERR no_run"
+  })
+}
+
 test "a shutdown doesn't wait for an idle client" {
   with_server(() => {
     expect send("a", "BEGIN") == "ERR bad_arguments"
@@ -70,9 +79,45 @@ test "only the producer who began a run can touch it" {
     sign_in("ann")
     sign_in("bo", "bo")
     expect send("ann", begin_fine) == "OK 6"
-    for request in [begin_fine] {
+    for request in [begin_fine, "PUT {fine} temp 0 1 2 3 4", "MISSING {fine}"] {
       expect send("stranger", request) == "ERR not_signed_in"
       expect send("bo", request) == "ERR not_yours"
     }
+  })
+}
+
+test "pieces come in any order, and a producer can carry on after a power failure" {
+  with_server(() => {
+    sign_in("ann")
+    expect send("ann", begin_fine) == "OK 6"
+    for piece in ["rain 2", "temp 1", "temp 0", "temp 1"] {
+      expect send("ann", "PUT {fine} {piece} 1 2 3 4") == "OK"
+    }
+
+    power_loss()
+    start([])
+    sign_in("ann again")
+    expect send("ann again", "MISSING {fine}") == "OK 3\ntemp 2\nrain 0\nrain 1"
+  })
+}
+
+test "a piece has to fit the declaration" {
+  with_server(() => {
+    sign_in("ann")
+    expect send("ann", begin_fine) == "OK 6"
+    for (piece, rejection) in [
+      ("wind 0 1 2 3 4", "undeclared"),
+      ("temp 3 1 2 3 4", "undeclared"),
+      ("temp 0 1 2 3", "wrong_size"),
+      ("temp 0 1 2 3 4 5", "wrong_size"),
+      ("temp 0 1 2 3 nan", "bad_value"),
+      ("temp x 1 2 3 4", "bad_hours"),
+      ("Temp 0 1 2 3 4", "bad_fields"),
+      ("temp 0", "bad_arguments"),
+    ] {
+      expect send("ann", "PUT {fine} {piece}") == "ERR {rejection}"
+    }
+
+    expect send("ann", "MISSING {fine}").starts_with("OK 6\n")
   })
 }

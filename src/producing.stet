@@ -1,6 +1,7 @@
 // Carries out a producer's requests. A change gets its reply only once it's safely on disk.
 import server/rules
 import ./protocol { ProducerRequest }
+import ./replies
 import ./state { database }
 
 pub fn respond(producer: Str, request: ProducerRequest) -> Text {
@@ -8,6 +9,14 @@ pub fn respond(producer: Str, request: ProducerRequest) -> Text {
     :begin(id, declaration) => {
       database.change(rules.no_caller(), (state, _) => state.begin(producer, id, declaration))
       "OK {declaration.piece_count()}"
+    }
+    :put(id, field, lead, piece) => {
+      database.change(rules.no_caller(), (state, _) => state.put(producer, id, field, lead, piece))
+      "OK"
+    }
+    :list_missing(id) => {
+      missing = database.state().missing_pieces(producer, id)
+      replies.listing(missing.map(((field, lead)) => "{field} {lead}"))
     }
   }
 }

@@ -1,12 +1,17 @@
 // Parses a line into a request.
 import ./arguments
-import ./declaration { Declaration, RunId }
+import ./declaration { Declaration, Name, RunId }
+import ./hours { Lead }
 import ./rejection { Rejection }
+import ./values { Piece }
 
 pub type Request = sign_in(token: Text) | produce(ProducerRequest)
 
 // These need a producer who has signed in.
-pub type ProducerRequest = begin(RunId, Declaration)
+pub type ProducerRequest =
+  | begin(RunId, Declaration)
+  | put(RunId, field: Name, Lead, Piece)
+  | list_missing(RunId)
 
 pub fn parse(line: [u8]) -> Request {
   (command, rest) = (line.utf8() else fail Rejection.unknown_command).cut(' ')
@@ -14,6 +19,8 @@ pub fn parse(line: [u8]) -> Request {
   match command {
     "AUTH" => :sign_in(only_word(text))
     "BEGIN" => :produce(parse_begin(text))
+    "PUT" => :produce(parse_put(text))
+    "MISSING" => :produce(:list_missing(run_id(only_word(text))))
     else => fail Rejection.unknown_command
   }
 }
@@ -27,6 +34,25 @@ fn parse_begin(text: Str) -> ProducerRequest {
     leads: arguments.leads(labeled("hours=", leads)) else fail Rejection.bad_hours,
     fields: arguments.fields(labeled("fields=", fields)) else fail Rejection.bad_fields,
   })
+}
+
+// There may be millions of values, so this doesn't make a list of the words.
+fn parse_put(text: Str) -> ProducerRequest {
+  (run, after_run) = first_word(text)
+  (field, after_field) = first_word(after_run)
+  (lead, numbers) = first_word(after_field)
+  :put(
+    run_id(run),
+    Name.of(field) else fail Rejection.bad_fields,
+    arguments.lead(lead) else fail Rejection.bad_hours,
+    arguments.piece(numbers) else fail Rejection.bad_value,
+  )
+}
+
+// Returns the first word, and what follows it.
+fn first_word(text: Str) -> (Str, Str) {
+  (word, rest) = text.trim_start().cut(' ')
+  (word, rest else fail Rejection.bad_arguments)
 }
 
 fn only_word(text: Str) -> Str {

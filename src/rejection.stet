@@ -9,9 +9,13 @@ pub type Rejection =
   | bad_grid
   | bad_hours
   | bad_fields
-  | not_yours  // Another producer began the run.
-  | conflict   // The run was begun with a different declaration.
-  | full       // The server has as many runs as it can hold.
+  | bad_value
+  | no_run
+  | not_yours   // Another producer began the run.
+  | conflict    // The run was begun with a different declaration.
+  | undeclared  // The run has no such field or hour.
+  | wrong_size  // The piece doesn't have one value for each point of the grid.
+  | full        // The server has as many runs as it can hold.
 
 // After these, the client may be speaking another protocol or guessing at tokens, so its later
 // lines mustn't run.

@@ -1,15 +1,21 @@
 // The stored runs, and the changes that producers make to them.
 import server/saved_state
 import server/store
-import ./declaration { Declaration, RunId }
+import ./declaration { Declaration, Name, RunId }
+import ./hours { Lead }
 import ./rejection { Rejection }
+import ./values { Piece }
 
 const max_runs = 500
 
 // A producer's transaction.
 data Load { producer: Text, declaration: Declaration }
 
-pub type State { loads: store.Table<RunId, Load> = store.Table() }
+// A run can be far larger than one change may be, so each piece is a row of its own.
+pub type State {
+  loads: store.Table<RunId, Load> = store.Table(),
+  pieces: store.Table<(RunId, Name, Lead), Piece> = store.Table(),
+}
 
 pub State is store.Tables
 
@@ -19,19 +25,39 @@ pub State is saved_state.Stored {
   fn rules(_before: State, _after: State, edit _tx: saved_state.Tx) {}
 }
 
-fn State.own_load(self, producer: Str, id: RunId) -> Load? {
-  load = try @loads.get(id)
+fn State.own_load(self, producer: Str, id: RunId) -> Load {
+  load = @loads.get(id) else fail Rejection.no_run
   if load.producer != producer { fail Rejection.not_yours }
   load
 }
 
 // Beginning a run again with the same declaration changes nothing, so a producer can retry.
 pub fn State.begin(edit self, producer: Str, id: RunId, declaration: Declaration) {
-  if @own_load(producer, id) is some(load) {
-    if load.declaration != declaration { fail Rejection.conflict }
+  if @loads.has(id) {
+    if @own_load(producer, id).declaration != declaration { fail Rejection.conflict }
     return
   }
 
   if @loads.size() >= max_runs { fail Rejection.full }
   @loads.insert(id, Load { producer, declaration })
+}
+
+// Replaces the piece if it has been sent before.
+pub fn State.put(edit self, producer: Str, id: RunId, field: Name, lead: Lead, piece: Piece) {
+  declared = @own_load(producer, id).declaration
+  if not declared.fields.has(field) or not declared.leads.has(lead) { fail Rejection.undeclared }
+  if piece.size != declared.grid.point_count() { fail Rejection.wrong_size }
+  @pieces.put((id, field, lead), piece)
+}
+
+pub fn State.missing_pieces(self, producer: Str, id: RunId) -> List<(Name, Lead)> {
+  declared = @own_load(producer, id).declaration
+  var missing = List<(Name, Lead)>()
+  for field in declared.fields {
+    for lead in declared.leads {
+      if not @pieces.has((id, field, lead)) { missing.push((field, lead)) }
+    }
+  }
+
+  missing
 }

@@ -10,6 +10,9 @@ import ./rejection { Rejection }
 
 const max_line_size = 64 << 10
 
+// Room for the largest grid, with every value at its longest.
+const max_producer_line_size = 32 << 20
+
 pub const options: listener.Options = listener.Options {
   idle_timeout: 5m,
   request_read_timeout: 2m,
@@ -23,7 +26,8 @@ pub fn handle_connection(edit connection: listener.Connection, tokens: config.To
   var session = Session {}
   loop {
     connection.mark_idle()  // A shutdown doesn't wait for a connection that is between requests.
-    line = connection.read_line(max_line_size)
+    limit = if session.producer is none { max_line_size } else { max_producer_line_size }
+    line = connection.read_line(limit)
     reply = session.respond(connection.socket, tokens, line) catch e {
       match e {
         Rejection(reason) => {
