@@ -7,6 +7,7 @@ import system
 import tasks
 import server/config
 import server/listener
+import server/rules
 import server/saved_state
 import ./state { database }
 import ./talk
@@ -22,6 +23,11 @@ fn main() {
   tokens = config.tokens_from_env("TOKENS")
   folder: Path = options.data?.path() else "data"
   with saved_state.Store = database.open_in(folder) {
+    database.change(rules.no_caller(), (state, tx) => {
+      tx.allow_when_full()  // A server that's full still has to start, so that runs can be dropped.
+      state.restore_visible()
+    })
+
     database.upkeep().run(() => serve(options.listen, tokens))
   }
 }

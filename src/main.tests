@@ -5,6 +5,7 @@ with scenarios
 
 const fine = "fine@2027-01-07T06Z"
 const begin_fine = "BEGIN {fine} lat=50..51 lon=0..1 hours=0..2 fields=temp,rain"
+const last_piece_of_fine = "PUT {fine} rain 2 1.5 1.5 3.5 3.5"
 
 fn token_of(producer: Str) -> Text { "made-up-token-of-{producer}" }
 
@@ -21,6 +22,30 @@ fn send(connection: Str, request: Str) -> Text {
 
 fn sign_in(connection: Str, producer: Str = "ann") {
   expect send(connection, "AUTH {token_of(producer)}") == "OK {producer}"
+}
+
+// Sends requests that all have to succeed.
+fn send_all(connection: Str, requests: [Str]) {
+  replies = send(connection, requests.join("\n")).lines()
+  expect replies.size == requests.size and replies.all(reply => reply.starts_with("OK"))
+}
+
+// Signs Ann in, and has her send all of the fine run but its last piece.
+fn load_most_of_fine() {
+  sign_in("ann")
+  send_all("ann", [
+    begin_fine,
+    "PUT {fine} temp 0 0 2 4 6",
+    "PUT {fine} temp 1 1 3 5 7",
+    "PUT {fine} temp 2 2 4 6 8",
+    "PUT {fine} rain 0 0 0 0 0",
+    "PUT {fine} rain 1 1 1 3 3",
+  ])
+}
+
+fn load_fine() {
+  load_most_of_fine()
+  send_all("ann", [last_piece_of_fine, "COMMIT {fine}"])
 }
 
 // ## Connections
@@ -79,7 +104,7 @@ test "only the producer who began a run can touch it" {
     sign_in("ann")
     sign_in("bo", "bo")
     expect send("ann", begin_fine) == "OK 6"
-    for request in [begin_fine, "PUT {fine} temp 0 1 2 3 4", "MISSING {fine}"] {
+    for request in [begin_fine, "PUT {fine} temp 0 1 2 3 4", "MISSING {fine}", "COMMIT {fine}"] {
       expect send("stranger", request) == "ERR not_signed_in"
       expect send("bo", request) == "ERR not_yours"
     }
@@ -119,5 +144,41 @@ test "a piece has to fit the declaration" {
     }
 
     expect send("ann", "MISSING {fine}").starts_with("OK 6\n")
+  })
+}
+
+// ## Committing
+
+test "a run is invisible until it's complete and committed" {
+  with_server(() => {
+    load_most_of_fine()
+    expect send("ann", "COMMIT {fine}") == "ERR incomplete"
+    expect send("reader", "PIN") == "OK 0"
+    expect send("ann", last_piece_of_fine) == "OK"
+    expect send("reader", "PIN") == "OK 0"
+    expect send("ann", "COMMIT {fine}") == "OK"
+    expect send("reader", "PIN") == "OK 1\n{fine}"
+  })
+}
+
+test "a run whose rain falls can be corrected before it commits, and not after" {
+  with_server(() => {
+    load_most_of_fine()
+    expect send("ann", "PUT {fine} rain 2 1 1 3 2.999") == "OK"
+    expect send("ann", "COMMIT {fine}") == "ERR rain_falls"
+    send_all("ann", [last_piece_of_fine, "COMMIT {fine}", "COMMIT {fine}"])
+    expect send("ann", last_piece_of_fine) == "ERR committed"
+    expect send("ann", begin_fine) == "ERR committed"
+  })
+}
+
+test "after a power failure, only the committed runs are visible" {
+  with_server(() => {
+    load_fine()
+    other = "other@2027-01-07T00Z"
+    send_all("ann", ["BEGIN {other} lat=0 lon=0 hours=0 fields=temp", "PUT {other} temp 0 1"])
+    power_loss()
+    start([])
+    expect send("reader", "PIN") == "OK 1\n{fine}"
   })
 }

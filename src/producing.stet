@@ -18,5 +18,9 @@ pub fn respond(producer: Str, request: ProducerRequest) -> Text {
       missing = database.state().missing_pieces(producer, id)
       replies.listing(missing.map(((field, lead)) => "{field} {lead}"))
     }
+    :commit(id) => {
+      database.change(rules.no_caller(), (state, _) => state.commit(producer, id))
+      "OK"
+    }
   }
 }

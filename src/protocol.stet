@@ -5,13 +5,14 @@ import ./hours { Lead }
 import ./rejection { Rejection }
 import ./values { Piece }
 
-pub type Request = sign_in(token: Text) | produce(ProducerRequest)
+pub type Request = sign_in(token: Text) | produce(ProducerRequest) | pin
 
 // These need a producer who has signed in.
 pub type ProducerRequest =
   | begin(RunId, Declaration)
   | put(RunId, field: Name, Lead, Piece)
   | list_missing(RunId)
+  | commit(RunId)
 
 pub fn parse(line: [u8]) -> Request {
   (command, rest) = (line.utf8() else fail Rejection.unknown_command).cut(' ')
@@ -21,6 +22,8 @@ pub fn parse(line: [u8]) -> Request {
     "BEGIN" => :produce(parse_begin(text))
     "PUT" => :produce(parse_put(text))
     "MISSING" => :produce(:list_missing(run_id(only_word(text))))
+    "COMMIT" => :produce(:commit(run_id(only_word(text))))
+    "PIN" => if text.is_blank() { :pin } else { fail Rejection.bad_arguments }
     else => fail Rejection.unknown_command
   }
 }

@@ -15,6 +15,9 @@ pub type Rejection =
   | conflict    // The run was begun with a different declaration.
   | undeclared  // The run has no such field or hour.
   | wrong_size  // The piece doesn't have one value for each point of the grid.
+  | incomplete  // Some of the run's pieces haven't been sent.
+  | rain_falls  // A rain total is below zero, or below the one before it.
+  | committed   // The run can no longer be changed.
   | full        // The server has as many runs as it can hold.
 
 // After these, the client may be speaking another protocol or guessing at tokens, so its later

@@ -7,6 +7,8 @@ import server/listener
 import ./producing
 import ./protocol
 import ./rejection { Rejection }
+import ./replies
+import ./state { database }
 
 const max_line_size = 64 << 10
 
@@ -53,6 +55,7 @@ fn Session.respond(edit self, socket: net.Conn, tokens: config.Tokens, line: [u8
       "OK {name}"
     }
     :produce(request) => producing.respond(@producer else fail Rejection.not_signed_in, request)
+    :pin => replies.listing(database.state().visible_runs().map(run => run.id.text()))
   }
 }
 

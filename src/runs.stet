@@ -1,0 +1,83 @@
+// Complete runs. Readers are given nothing else, and an incomplete one can't be made.
+import ./declaration { Declaration, Name, RunId }
+import ./hours { Lead }
+import ./rejection { Rejection }
+import ./values { Piece }
+
+// The one field whose values are running totals.
+pub const rain = "rain"
+
+// `pieces` is indexed by the position of a field in the declaration, and then of a lead.
+pub type Run {
+  pub readonly id: RunId,
+  pub readonly declared: Declaration,
+  pub readonly pieces: List<List<Piece>>,
+}
+  // It has a value for every declared field, hour and grid point.
+  claim @pieces.size == @declared.fields.size
+  claim every series in @pieces { is_whole(series, @declared) }
+  claim every f in 0..@pieces.size {
+    if @declared.fields[f] == rain { never_falls(@pieces[f], @declared.grid.point_count()) }
+  }
+
+pub spec fn is_whole(series: [Piece], declared: Declaration) -> Bool {
+  series.size == declared.leads.size
+    and every piece in series { piece.size == declared.grid.point_count() }
+}
+
+pub spec fn never_falls(totals: [Piece], point_count: Int) -> Bool {
+  every step in 1..totals.size {
+    every point in 0..point_count { totals[step - 1][point] <= totals[step][point] }
+  }
+}
+
+// The run shares its pieces with the caller, so this copies no values.
+pub fn assemble(
+  id: RunId,
+  declared: Declaration,
+  find_piece: pure fn(Name, Lead) -> Piece?,
+) -> Run {
+  var pieces = List<List<Piece>>()
+  for done, field in declared.fields {
+    invariant pieces.size == done and every series in pieces { is_whole(series, declared) }
+    invariant every f in 0..done {
+      if declared.fields[f] == rain { never_falls(pieces[f], declared.grid.point_count()) }
+    }
+
+    series = gather(declared, field, find_piece)
+    if field == rain and not are_running_totals(series, declared.grid.point_count()) {
+      fail Rejection.rain_falls
+    }
+
+    pieces.push(series)
+  }
+
+  Run { id, declared, pieces }
+}
+
+fn gather(
+  declared: Declaration,
+  field: Name,
+  find_piece: pure fn(Name, Lead) -> Piece?,
+) -> List<Piece> {
+  claim if succeeds { is_whole(result, declared) }
+
+  var series = List<Piece>()
+  for lead in declared.leads {
+    piece = find_piece(field, lead) else fail Rejection.incomplete
+    if piece.size != declared.grid.point_count() { panic("a saved piece doesn't fit its grid") }
+    series.push(piece)
+  }
+
+  series
+}
+
+// Totals start from zero, so a marker such as -9999 for "unknown" doesn't pass as one.
+fn are_running_totals(totals: [Piece], point_count: Int) -> Bool {
+  proved require every piece in totals { piece.size == point_count }
+  claim if result { never_falls(totals, point_count) }
+
+  totals[0].all(total => total >= 0) and every step in 1..totals.size {
+    every point in 0..point_count { totals[step - 1][point] <= totals[step][point] }
+  }
+}
