@@ -104,10 +104,20 @@ test "only the producer who began a run can touch it" {
     sign_in("ann")
     sign_in("bo", "bo")
     expect send("ann", begin_fine) == "OK 6"
-    for request in [begin_fine, "PUT {fine} temp 0 1 2 3 4", "MISSING {fine}", "COMMIT {fine}"] {
+    for request in [
+      begin_fine,
+      "PUT {fine} temp 0 1 2 3 4",
+      "MISSING {fine}",
+      "COMMIT {fine}",
+      "ABORT {fine}",
+      "DROP {fine}",
+    ] {
       expect send("stranger", request) == "ERR not_signed_in"
       expect send("bo", request) == "ERR not_yours"
     }
+
+    expect send("ann", "LOADS") == "OK 1\n{fine} open"
+    expect send("bo", "LOADS") == "OK 0"
   })
 }
 
@@ -180,5 +190,30 @@ test "after a power failure, only the committed runs are visible" {
     power_loss()
     start([])
     expect send("reader", "PIN") == "OK 1\n{fine}"
+  })
+}
+
+// ## Removing
+
+test "an aborted run leaves no pieces for the next one of its name" {
+  with_server(() => {
+    load_most_of_fine()
+    expect send("ann", "ABORT {fine}") == "OK"
+    expect send("ann", last_piece_of_fine) == "ERR no_run"
+    expect send("ann", begin_fine) == "OK 6"
+    expect send("ann", "MISSING {fine}").starts_with("OK 6\n")
+  })
+}
+
+test "a committed run can be dropped for good, but not aborted" {
+  with_server(() => {
+    load_fine()
+    expect send("ann", "ABORT {fine}") == "ERR committed"
+    expect send("ann", "LOADS") == "OK 1\n{fine} committed"
+    expect send("ann", "DROP {fine}") == "OK"
+    expect send("reader", "PIN") == "OK 0"
+    power_loss()
+    start([])
+    expect send("next reader", "PIN") == "OK 0"
   })
 }

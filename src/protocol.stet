@@ -13,6 +13,9 @@ pub type ProducerRequest =
   | put(RunId, field: Name, Lead, Piece)
   | list_missing(RunId)
   | commit(RunId)
+  | abort(RunId)
+  | drop(RunId)
+  | list_loads
 
 pub fn parse(line: [u8]) -> Request {
   (command, rest) = (line.utf8() else fail Rejection.unknown_command).cut(' ')
@@ -23,7 +26,10 @@ pub fn parse(line: [u8]) -> Request {
     "PUT" => :produce(parse_put(text))
     "MISSING" => :produce(:list_missing(run_id(only_word(text))))
     "COMMIT" => :produce(:commit(run_id(only_word(text))))
-    "PIN" => if text.is_blank() { :pin } else { fail Rejection.bad_arguments }
+    "ABORT" => :produce(:abort(run_id(only_word(text))))
+    "DROP" => :produce(:drop(run_id(only_word(text))))
+    "LOADS" => without_arguments(text, :produce(:list_loads))
+    "PIN" => without_arguments(text, :pin)
     else => fail Rejection.unknown_command
   }
 }
@@ -56,6 +62,11 @@ fn parse_put(text: Str) -> ProducerRequest {
 fn first_word(text: Str) -> (Str, Str) {
   (word, rest) = text.trim_start().cut(' ')
   (word, rest else fail Rejection.bad_arguments)
+}
+
+fn without_arguments(text: Str, take request: Request) -> Request {
+  if not text.is_blank() { fail Rejection.bad_arguments }
+  request
 }
 
 fn only_word(text: Str) -> Str {

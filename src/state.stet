@@ -26,7 +26,26 @@ pub State is store.Tables
 pub const database = saved_state.Database<State>.new()
 
 pub State is saved_state.Stored {
-  fn rules(_before: State, _after: State, edit _tx: saved_state.Tx) {}
+  // This runs after every change, and nothing is saved if a rule is broken.
+  fn rules(before: State, after: State, edit tx: saved_state.Tx) {
+    loads_are_fixed = after.loads.all_changes(before.loads, (id, _, _) => {
+      not before.is_committed(id) or not after.loads.has(id)
+    })
+
+    pieces_are_fixed =
+      after.pieces.all_changes(before.pieces, ((id, _, _), _, _) => { not after.is_committed(id) })
+    tx.guard_rule("a committed run never changes", loads_are_fixed and pieces_are_fixed)
+
+    visible_matches = after.loads.all_changes(before.loads, (id, _, _) => {
+      after.visible.has(id) == after.is_committed(id)
+    })
+
+    tx.guard_rule("a run is visible exactly while it's committed", visible_matches)
+  }
+}
+
+fn State.is_committed(self, id: RunId) -> Bool {
+  @loads.read(id, load => load.is_committed) else false
 }
 
 fn State.own_load(self, producer: Str, id: RunId) -> Load {
@@ -78,6 +97,27 @@ pub fn State.commit(edit self, producer: Str, id: RunId) {
   if load.is_committed { return }
   @make_visible(id, load.declaration)
   @loads.put(id, Load { ..load, is_committed: true })
+}
+
+// Unlike `drop`, this can't remove a run whose commit succeeded without the producer hearing of it.
+pub fn State.abort(edit self, producer: Str, id: RunId) {
+  if @own_load(producer, id).is_committed { fail Rejection.committed }
+  @drop(producer, id)
+}
+
+// Readers who have pinned the run keep it until their pins end.
+pub fn State.drop(edit self, producer: Str, id: RunId) {
+  _ = @own_load(producer, id)
+  @loads.remove(id)
+  @visible.remove(id)
+  _ = @pieces.remove_range(:under(id))
+}
+
+// Returns each of the producer's runs, and whether it's committed.
+pub fn State.loads_of(self, producer: Str) -> List<(RunId, Bool)> {
+  @loads.all().to_list().filter_map(((id, load)) => {
+    if load.producer == producer { (id, load.is_committed) } else { none }
+  })
 }
 
 // `visible` isn't saved, so this has to run at each start, before any client is served.

@@ -1,0 +1,70 @@
+import ./arguments
+
+fn id_of(model: Str) -> RunId {
+  arguments.run_id("{model}@2027-01-07T06Z") else panic("a bad model")
+}
+
+fn one_point() -> Declaration {
+  Declaration {
+    grid: arguments.grid_of("50", "0") else panic("a bad grid"),
+    leads: [0],
+    fields: ["temp"],
+  }
+}
+
+// Ann has committed the run "done", and has sent all of "done_not" without committing it.
+fn two_runs() -> State {
+  var state = State {}
+  for model in ["done", "done_not"] {
+    state.begin("ann", id_of(model), one_point())
+    state.put("ann", id_of(model), "temp", 0, Frozen.of([1]))
+  }
+
+  state.commit("ann", id_of("done"))
+  state
+}
+
+fn is_allowed(make_edit: fn(edit State) fails Rejection) -> Bool {
+  before = two_runs()
+  var after = copy before, tx = saved_state.fake_tx("", Moment.epoch())
+  make_edit(edit after)
+  saved_state.run_rules(before, after, edit tx)
+  tx.broken_rule is none
+}
+
+test "the rules refuse any change to a committed run, other than dropping it" {
+  done = id_of("done")
+  expect is_allowed(state => state.drop("ann", done))
+  expect is_allowed(state => state.pieces.put((id_of("done_not"), "temp", 0), Frozen.of([2])))
+  expect not is_allowed(state => state.pieces.put((done, "temp", 0), Frozen.of([2])))
+  expect not is_allowed(state => state.pieces.remove((done, "temp", 0)))
+  expect not is_allowed(state => {
+    _ = state.loads.update(done, load => { load.producer = "bo" })
+  })
+}
+
+test "the rules keep the visible runs the same as the committed ones" {
+  open = id_of("done_not")
+  expect is_allowed(state => state.commit("ann", open))
+  expect not is_allowed(state => {
+    _ = state.loads.update(open, load => { load.is_committed = true })
+  })
+
+  expect not is_allowed(state => state.loads.remove(id_of("done")))
+}
+
+test "dropping a run removes its pieces, and no others" {
+  var state = two_runs()
+  state.drop("ann", id_of("done"))
+  expect state.pieces.all().keys() == [(id_of("done_not"), "temp", 0)]
+}
+
+test "a full server takes a new run once an old one is gone" {
+  var state = State {}
+  for i in 0..max_runs { state.begin("ann", id_of("m{i}"), one_point()) }
+
+  expect state.begin("ann", id_of("new"), one_point()) fails :full
+  state.begin("ann", id_of("m0"), one_point())
+  state.abort("ann", id_of("m0"))
+  state.begin("ann", id_of("new"), one_point())
+}
