@@ -11,5 +11,29 @@ pub type Piece = Frozen<List<Value>>
 
 pub fn parse(text: Str) -> Value? { Value.of((try Thousandths.read(text)).units) }
 
+// How far along something is, from one point to the next.
+pub data Fraction { part: Int, whole: Int } where 0 <= part <= whole and 1 <= whole <= 360_000_000
+
+// Interpolates linearly, to the nearest thousandth. A half is rounded up.
+pub fn blend(start: Value, end: Value, along: Fraction) -> Value {
+  claim min(start, end) <= result <= max(start, end)
+  claim -along.whole < 2 * (result * along.whole - weighted_sum(start, end, along)) <= along.whole
+  claim if along.part == 0 { result == start }
+  claim if along.part == along.whole { result == end }
+
+  rise = (Int(end) - start) * along.part
+  Value(start + (2 * rise + along.whole).floor_div(2 * along.whole))
+}
+
+pub spec fn weighted_sum(start: Int, end: Int, along: Fraction) -> Int {
+  start * (along.whole - along.part) + end * along.part
+}
+
+expect blend(0, 10, Fraction { part: 1, whole: 3 }) == 3
+expect blend(-1, 0, Fraction { part: 1, whole: 2 }) == 0
+
+expect blend(-1_000_000_000, 1_000_000_000, Fraction { part: 270_000_000, whole: 360_000_000 })
+  == 500_000_000
+
 expect parse("-1.5") == -1500 and parse("1000000") == 1_000_000_000
 expect parse(each("", "nan", "0.0001", "1000000.001", "-1000000.001")) is none
