@@ -1,0 +1,46 @@
+import ./fixtures { place, run_of }
+
+// It's issued at hour 10. Both fields are 100 times the lead's square, plus the point's position
+// times the lead.
+fn uneven_run() -> Frozen<Run> {
+  run_of(
+    "m@1970-01-01T10Z lat=0 lon=0..1 hours=1,2,5 fields=temp,rain",
+    (_, lead, point) => 100 * lead * lead + point * lead,
+  )
+}
+
+test "a declared hour gives its own value, and one between steps is interpolated" {
+  run = uneven_run()
+  expect sample(run, "temp", place(0, 0), 11) == Sample { amount: 100, first_lead: 1, last_lead: 1 }
+  expect sample(run, "temp", place(0, 5), 12) == Sample { amount: 401, first_lead: 2, last_lead: 2 }
+  expect sample(run, "temp", place(0, 0), 13)
+    == Sample { amount: 1100, first_lead: 2, last_lead: 5 }
+  expect sample(run, "temp", place(0, 10), 15)
+    == Sample { amount: 2505, first_lead: 5, last_lead: 5 }
+}
+
+test "rain is the amount in the hour just ended" {
+  run = uneven_run()
+  expect sample(run, "rain", place(0, 0), 11) is none
+  expect sample(run, "rain", place(0, 0), 12) == Sample { amount: 300, first_lead: 1, last_lead: 2 }
+  expect sample(run, "rain", place(0, 10), each(13..16))
+    == Sample { amount: 701, first_lead: 2, last_lead: 5 }
+}
+
+test "a run says nothing beyond its fields, its grid and its hours" {
+  run = uneven_run()
+  expect sample(run, "wind", place(0, 0), 12) is none
+  expect sample(run, "temp", place(0, 11), 12) is none
+  expect sample(run, each("temp", "rain"), place(0, 0), each(0, 10, 16, 70_389_527)) is none
+}
+
+test "a step's hours share its rain evenly, and lose none of it" (
+  start: Value,
+  end: Value,
+  length: u8,
+) {
+  whole = Int(length) + 1
+  shares = List.filled_by(whole, i => rain_in_hour(start, end, Fraction { part: i + 1, whole }))
+  expect shares.sum() == Int(end) - start
+  expect shares.all(share => (share * whole - (Int(end) - start)).abs() < whole)
+}
