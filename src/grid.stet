@@ -64,6 +64,8 @@ pub data Grid { latitudes: Axis, longitudes: Axis }
 
 pub fn Grid.point_count(self) -> Int { @latitudes.count * @longitudes.count }
 
+pub fn Grid.cell_area(self) -> Int { @latitudes.spacing * @longitudes.spacing }
+
 // The four grid points around a place, as positions in a piece, and where it lies among them.
 pub data Cell {
   south_west: Size,
