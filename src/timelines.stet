@@ -1,0 +1,48 @@
+// Cursors, which give a timeline a few hours at a time. A row is only worked out when it's fetched.
+import ./declaration { Fields }
+import ./grid { Place }
+import ./hours { Hour }
+import ./stitching { Lineup, Reading }
+
+// Both hours are included.
+pub data Query { fields: Fields, place: Place, first: Hour, last: Hour } where first <= last
+
+// There's a reading for each of the query's fields, in the same order.
+pub data Row { hour: Hour, place: Place, readings: List<Reading> }
+
+pub type Cursor { pub readonly query: Query, pub readonly fetched: Size = 0 }
+  claim @query.first + @fetched <= @query.last + 1
+
+pub fn Cursor.new(take query: Query) -> Cursor {
+  claim result.query == query and result.fetched == 0
+
+  Cursor { query }
+}
+
+pub fn Cursor.hours_left(self) -> Int { @query.last + 1 - @query.first - @fetched }
+
+pub fn Cursor.fetch(edit self, lineup: Lineup, max_rows: Size) -> List<Row> {
+  // It goes on from where the last fetch stopped, and stops short only after the last hour.
+  claim @query == old @query and @fetched == old @fetched + result.size
+  claim result.size == min(max_rows, @query.last + 1 - @query.first - old @fetched)
+  claim every i, row in result { row.hour == @query.first + old @fetched + i }
+  claim every row in result { answers(row, @query, lineup) }
+
+  start = @query.first + @fetched
+  rows = List.filled_by(min(max_rows, @hours_left()), i => row_at(@query, lineup, start + i))
+  @fetched += rows.size
+  rows
+}
+
+fn answers(row: Row, query: Query, lineup: Lineup) -> Bool {
+  row.place == query.place
+    and row.readings.size == query.fields.size
+    and every f, field in query.fields {
+      row.readings[f] == lineup.reading(field, row.place, row.hour)
+    }
+}
+
+fn row_at(query: Query, lineup: Lineup, hour: Hour) -> Row {
+  place = query.place
+  Row { hour, place, readings: query.fields.map(field => lineup.reading(field, place, hour)) }
+}
