@@ -1,11 +1,9 @@
 // Reads the words of a request. Each function returns none if its text is malformed or out of
 // range.
 import ./declaration { Fields, Leads, Name, RunId, max_leads }
-import ./grid { Axis, Grid, Latitude, Longitude, Spacing, max_points }
-import ./hours { Lead }
+import ./grid { Axis, Degrees, Grid, Latitude, Longitude, Place, Spacing, max_points }
+import ./hours { Hour, Lead }
 import ./values { Piece, Value }
-
-type Degrees = Decimal(6)
 
 // Such as fine@2027-01-07T06Z.
 pub fn run_id(text: Str) -> RunId? {
@@ -70,6 +68,24 @@ pub fn piece(text: Str) -> Piece? {
 
   Frozen.of(all)
 }
+
+// Such as 51.5,-0.1.
+pub fn place(text: Str) -> Place? {
+  (north, east) = text.cut(',')
+  Place { latitude: try latitude(north), longitude: try longitude(try east) }
+}
+
+// Such as 2027-01-07T06Z..2027-01-08T06Z, or just one hour.
+pub fn period(text: Str) -> (Hour, Hour)? {
+  (start, end) = text.cut_text("..")
+  first = try hours.parse(start)
+  last = try hours.parse(end else start)
+  if first <= last { (first, last) } else { none }
+}
+
+pub type Positive = Int where it >= 1
+
+pub fn positive(text: Str) -> Positive? { Positive.of(try text.parse_digits(10)) }
 
 fn latitude(text: Str) -> Latitude? { Latitude.of((try Degrees.read(text)).units) }
 

@@ -2,6 +2,8 @@
 // a grid's edge is exactly on it.
 import ./values { Fraction, Value, blend }
 
+pub type Degrees = Decimal(6)
+
 pub const full_circle = 360_000_000
 pub const max_points = 2_000_000
 
@@ -14,6 +16,10 @@ pub type Spacing = Int where 1 <= it <= full_circle
 pub type PointCount = Int where 1 <= it <= max_points
 
 pub data Place { latitude: Latitude, longitude: Longitude }
+
+pub fn Place.text(self) -> Text { "{degrees_text(@latitude)},{degrees_text(@longitude)}" }
+
+fn degrees_text(angle: Int) -> Text { Degrees.units(angle).text().without_trailing_zeros() }
 
 // Evenly spaced points, going north or east from `first`.
 pub data Axis { first: Longitude, spacing: Spacing, count: PointCount }

@@ -1,11 +1,12 @@
 // Parses a line into a request.
-import ./arguments
+import ./arguments { Positive }
 import ./declaration { Declaration, Name, RunId }
 import ./hours { Lead }
 import ./rejection { Rejection }
+import ./timelines { Query }
 import ./values { Piece }
 
-pub type Request = sign_in(token: Text) | produce(ProducerRequest) | pin
+pub type Request = sign_in(token: Text) | produce(ProducerRequest) | consult(ReaderRequest)
 
 // These need a producer who has signed in.
 pub type ProducerRequest =
@@ -16,6 +17,13 @@ pub type ProducerRequest =
   | abort(RunId)
   | drop(RunId)
   | list_loads
+
+pub type ReaderRequest =
+  | pin
+  | unpin
+  | open(Query)
+  | fetch(cursor: Positive, max_rows: Positive)
+  | close(cursor: Positive)
 
 pub fn parse(line: [u8]) -> Request {
   (command, rest) = (line.utf8() else fail Rejection.unknown_command).cut(' ')
@@ -29,7 +37,11 @@ pub fn parse(line: [u8]) -> Request {
     "ABORT" => :produce(:abort(run_id(only_word(text))))
     "DROP" => :produce(:drop(run_id(only_word(text))))
     "LOADS" => without_arguments(text, :produce(:list_loads))
-    "PIN" => without_arguments(text, :pin)
+    "PIN" => without_arguments(text, :consult(:pin))
+    "UNPIN" => without_arguments(text, :consult(:unpin))
+    "POINT" => :consult(:open(parse_point(text)))
+    "FETCH" => :consult(parse_fetch(text))
+    "CLOSE" => :consult(:close(positive(only_word(text))))
     else => fail Rejection.unknown_command
   }
 }
@@ -58,6 +70,22 @@ fn parse_put(text: Str) -> ProducerRequest {
   )
 }
 
+fn parse_point(text: Str) -> Query {
+  [fields, place, period] = text.words().list() else fail Rejection.bad_arguments
+  (first, last) = arguments.period(period) else fail Rejection.bad_hours
+  Query {
+    fields: arguments.fields(fields) else fail Rejection.bad_fields,
+    place: arguments.place(place) else fail Rejection.bad_place,
+    first,
+    last,
+  }
+}
+
+fn parse_fetch(text: Str) -> ReaderRequest {
+  [cursor, max_rows] = text.words().list() else fail Rejection.bad_arguments
+  :fetch(positive(cursor), positive(max_rows))
+}
+
 // Returns the first word, and what follows it.
 fn first_word(text: Str) -> (Str, Str) {
   (word, rest) = text.trim_start().cut(' ')
@@ -75,6 +103,8 @@ fn only_word(text: Str) -> Str {
 }
 
 fn run_id(word: Str) -> RunId { arguments.run_id(word) else fail Rejection.bad_run }
+
+fn positive(word: Str) -> Positive { arguments.positive(word) else fail Rejection.bad_arguments }
 
 fn labeled(label: Str, word: Str) -> Str {
   word.strip_prefix(label) else fail Rejection.bad_arguments

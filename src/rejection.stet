@@ -10,6 +10,7 @@ pub type Rejection =
   | bad_hours
   | bad_fields
   | bad_value
+  | bad_place
   | no_run
   | not_yours   // Another producer began the run.
   | conflict    // The run was begun with a different declaration.
@@ -19,6 +20,9 @@ pub type Rejection =
   | rain_falls  // A rain total is below zero, or below the one before it.
   | committed   // The run can no longer be changed.
   | full        // The server has as many runs as it can hold.
+  | no_pin      // Nothing was pinned, or the pin has ended.
+  | no_cursor
+  | too_many_cursors
 
 // After these, the client may be speaking another protocol or guessing at tokens, so its later
 // lines mustn't run.

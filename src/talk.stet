@@ -6,9 +6,9 @@ import server/config
 import server/listener
 import ./producing
 import ./protocol
+import ./readers { Reader }
+import ./reading
 import ./rejection { Rejection }
-import ./replies
-import ./state { database }
 
 const max_line_size = 64 << 10
 
@@ -20,12 +20,13 @@ pub const options: listener.Options = listener.Options {
   request_read_timeout: 2m,
   shutdown_timeout: 4s,
   files_per_connection: 0,
+  memory_per_connection: 2 << 20,  // a reader's cursors and its largest reply
 }
 
-type Session { producer: Text? = none }
+type Session { producer: Text? = none, reader: Reader }
 
 pub fn handle_connection(edit connection: listener.Connection, tokens: config.Tokens) {
-  var session = Session {}
+  var session = Session { reader: Reader() }
   loop {
     connection.mark_idle()  // A shutdown doesn't wait for a connection that is between requests.
     limit = if session.producer is none { max_line_size } else { max_producer_line_size }
@@ -48,6 +49,7 @@ pub fn handle_connection(edit connection: listener.Connection, tokens: config.To
 }
 
 fn Session.respond(edit self, socket: net.Conn, tokens: config.Tokens, line: [u8]) -> Text {
+  @reader.unpin_if_expired(Clock.monotonic())
   match protocol.parse(line) {
     :sign_in(token) => {
       name = token_owner(socket, tokens, token)
@@ -55,7 +57,7 @@ fn Session.respond(edit self, socket: net.Conn, tokens: config.Tokens, line: [u8
       "OK {name}"
     }
     :produce(request) => producing.respond(@producer else fail Rejection.not_signed_in, request)
-    :pin => replies.listing(database.state().visible_runs().map(run => run.id.text()))
+    :consult(request) => reading.respond(edit @reader, request)
   }
 }
 

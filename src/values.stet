@@ -11,6 +11,8 @@ pub type Piece = Frozen<List<Value>>
 
 pub fn parse(text: Str) -> Value? { Value.of((try Thousandths.read(text)).units) }
 
+pub fn format(amount: Int) -> Text { Thousandths.units(amount).text().without_trailing_zeros() }
+
 // How far along something is, from one point to the next.
 pub data Fraction { part: Int, whole: Int } where 0 <= part <= whole and 1 <= whole <= 360_000_000
 
@@ -37,3 +39,4 @@ expect blend(-1_000_000_000, 1_000_000_000, Fraction { part: 270_000_000, whole:
 
 expect parse("-1.5") == -1500 and parse("1000000") == 1_000_000_000
 expect parse(each("", "nan", "0.0001", "1000000.001", "-1000000.001")) is none
+expect [0, -500, 100_000, 1].map(format) == ["0", "-0.5", "100", "0.001"]

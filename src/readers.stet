@@ -1,0 +1,64 @@
+// One connection's pinned runs, and the cursors that are open on them.
+import ./declaration { Fields }
+import ./rejection { Rejection }
+import ./runs { Run }
+import ./stitching { Lineup }
+import ./timelines { Cursor, Query, Row }
+
+// A pin keeps dropped runs in memory, so it can't be held forever.
+const pin_lifetime = 15m
+const max_cursors = 8
+const max_rows_per_fetch = 240
+
+// A cursor ends with its pin, so it never sees another set of runs.
+type Pin { lineup: Lineup, ends: MonotonicTime, cursors: Map<Int, Cursor> = Map() }
+
+// Ids are never used twice, so an ended cursor's id can't fetch from a later one.
+pub type Reader { pin: Pin?, last_cursor_id: Size }
+
+pub fn Reader.new() -> Reader { Reader { pin: none, last_cursor_id: 0 } }
+
+// Returns the runs' names, with the most preferred first.
+pub fn Reader.pin_runs(edit self, available: [Frozen<Run>], now: MonotonicTime) -> List<Text> {
+  lineup = Lineup(available)
+  names = lineup.runs.map(run => run.id.text())
+  @pin = Pin { lineup, ends: now + pin_lifetime }
+  names
+}
+
+pub fn Reader.unpin(edit self) { @pin = none }
+
+pub fn Reader.unpin_if_expired(edit self, now: MonotonicTime) {
+  if @pin is some(pin) and now >= pin.ends { @unpin() }
+}
+
+pub data Opened { id: Int, hour_count: Int }
+
+pub fn Reader.open(edit self, take query: Query) -> Opened {
+  edit pin = @pin else fail Rejection.no_pin
+  if pin.cursors.size >= max_cursors { fail Rejection.too_many_cursors }
+  @last_cursor_id += 1
+  cursor = Cursor(query)
+  opened = Opened { id: @last_cursor_id, hour_count: cursor.hours_left() }
+  pin.cursors[opened.id] = cursor
+  opened
+}
+
+pub data Batch { fields: Fields, rows: List<Row>, is_last: Bool }
+
+// The cursor is closed after its last row.
+pub fn Reader.fetch(edit self, id: Int, max_rows: Int) -> Batch {
+  require max_rows >= 1
+
+  edit pin = @pin else fail Rejection.no_pin
+  edit cursor = pin.cursors.get(id) else fail Rejection.no_cursor
+  rows = cursor.fetch(pin.lineup, min(max_rows, max_rows_per_fetch))
+  batch = Batch { fields: cursor.query.fields, rows, is_last: cursor.hours_left() == 0 }
+  if batch.is_last { pin.cursors.swap_remove(id) }
+  batch
+}
+
+pub fn Reader.close(edit self, id: Int) {
+  edit pin = @pin else fail Rejection.no_pin
+  if pin.cursors.swap_remove(id) is none { fail Rejection.no_cursor }
+}
