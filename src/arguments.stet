@@ -1,8 +1,11 @@
 // Reads the words of a request. Each function returns none if its text is malformed or out of
 // range.
 import ./declaration { Fields, Leads, Name, RunId, max_leads }
-import ./grid { Axis, Degrees, Grid, Latitude, Longitude, Place, Spacing, max_points }
+import ./grid {
+  Axis, Degrees, Grid, Latitude, Longitude, Place, Spacing, max_points, normal_longitude,
+}
 import ./hours { Hour, Lead }
+import ./routes { Route, Waypoint }
 import ./values { Piece, Value }
 
 // Such as fine@2027-01-07T06Z.
@@ -72,7 +75,18 @@ pub fn piece(text: Str) -> Piece? {
 // Such as 51.5,-0.1.
 pub fn place(text: Str) -> Place? {
   (north, east) = text.cut(',')
-  Place { latitude: try latitude(north), longitude: try longitude(try east) }
+  Place { latitude: try latitude(north), longitude: normal_longitude(try longitude(try east)) }
+}
+
+// Each word is a waypoint, such as 51.5,-0.1@2027-01-07T06:30Z.
+pub fn route(words: [Str]) -> Route? {
+  var waypoints = List<Waypoint>()
+  for word in words {
+    (position, time) = word.cut('@')
+    waypoints.push(Waypoint { place: try place(position), time: try hours.parse_minute(try time) })
+  }
+
+  Route.of(waypoints)
 }
 
 // Such as 2027-01-07T06Z..2027-01-08T06Z, or just one hour.

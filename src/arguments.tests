@@ -22,3 +22,22 @@ test "a grid's ranges end on a point, and stay on the globe" {
   expect grid_of("0..1", each("-181..0", "0..361", "-180..181", "")) is none
   expect grid_of("-90..90/0.1", "0..359.9/0.1") is none
 }
+
+test "a place is on the globe" {
+  expect place("-90,359.5")?.text() == "-90,-0.5"
+  expect place(each("", "50", "50,", "90.000001,0", "0,-181", "0,0,0")) is none
+}
+
+test "a period doesn't end before it starts" {
+  expect period("1970-01-01T01Z..1970-01-01T01Z") == (1, 1)
+  expect period(each("1970-01-01T02Z..1970-01-01T01Z", "1970-01-01T02Z..", "1970-01-01T02:30Z"))
+    is none
+}
+
+test "each waypoint is later than the one before" {
+  start = "0,0@1970-01-01T01Z"
+  expect route([start, "1,1@1970-01-01T01:01Z"])?.size == 2
+  expect route([]) is none
+  expect route([start, each("1,1@1970-01-01T01:00Z", "1,1@1970-01-01T00:59Z", "1,1")]) is none
+  expect route([start, "1,1@9999-12-31T23:01Z"]) is none
+}

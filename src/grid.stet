@@ -17,6 +17,11 @@ pub type PointCount = Int where 1 <= it <= max_points
 
 pub data Place { latitude: Latitude, longitude: Longitude }
 
+// Returns the same meridian, from -180 degrees up to but not including 180.
+pub fn normal_longitude(angle: Int) -> Longitude {
+  (angle + full_circle / 2).floor_mod(full_circle) - full_circle / 2
+}
+
 pub fn Place.text(self) -> Text { "{degrees_text(@latitude)},{degrees_text(@longitude)}" }
 
 fn degrees_text(angle: Int) -> Text { Degrees.units(angle).text().without_trailing_zeros() }

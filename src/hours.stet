@@ -1,8 +1,11 @@
 // Times in UTC, and how the protocol writes them.
 import time
 
-// Hours since 1970, up to the end of the year 9999.
-pub type Hour = Int where 0 <= it <= 70_389_527
+const last_hour = 70_389_527  // at the end of the year 9999
+
+// Both count from the start of 1970.
+pub type Hour = Int where 0 <= it <= last_hour
+pub type Minute = Int where 0 <= it <= last_hour * 60
 
 // Hours since a run was issued.
 pub type Lead = Int where 0 <= it <= 9_999
@@ -11,6 +14,13 @@ pub type Lead = Int where 0 <= it <= 9_999
 pub fn parse(text: Str) -> Hour? {
   moment = try time.parse("{try text.strip_suffix("Z")}:00:00Z")
   Hour.of(moment.seconds().floor_div(3600))
+}
+
+// Reads a time such as 2027-01-07T06:30Z, or a whole hour.
+pub fn parse_minute(text: Str) -> Minute? {
+  if parse(text) is some(hour) { return hour * 60 }
+  moment = try time.parse("{try text.strip_suffix("Z")}:00Z")
+  Minute.of(moment.seconds().floor_div(60))
 }
 
 pub fn format(hour: Hour) -> Text {

@@ -256,6 +256,23 @@ test "a point's timeline is stitched from the runs, and names each value's sourc
   })
 }
 
+test "a route changes runs as it leaves a grid, and its rain is taken at one place for each hour" {
+  with_server(() => {
+    load_fine()
+    load_coarse()
+    expect send("reader", "PIN").starts_with("OK 2\n")
+    waypoints = "50,0@2027-01-07T06:30Z 51,0@2027-01-07T07Z 53,2@2027-01-07T09Z"
+    expect send("reader", "ROUTE rain {waypoints}") == "OK 1 4"
+    expect send("reader", "FETCH 1 4").lines() == [
+      "OK 4 done",
+      "2027-01-07T06Z 50,0 rain=gap:no_hour",
+      "2027-01-07T07Z 51,0 rain=3:{fine}+0..1",
+      "2027-01-07T08Z 52,1 rain=0.334:{coarse}+6..9",
+      "2027-01-07T09Z 53,2 rain=gap:no_area",
+    ]
+  })
+}
+
 test "a pin keeps the runs that are dropped, and doesn't see those that are committed" {
   with_server(() => {
     load_fine()

@@ -3,6 +3,7 @@ import ./arguments { Positive }
 import ./declaration { Declaration, Name, RunId }
 import ./hours { Lead }
 import ./rejection { Rejection }
+import ./routes
 import ./timelines { Query }
 import ./values { Piece }
 
@@ -40,6 +41,7 @@ pub fn parse(line: [u8]) -> Request {
     "PIN" => without_arguments(text, :consult(:pin))
     "UNPIN" => without_arguments(text, :consult(:unpin))
     "POINT" => :consult(:open(parse_point(text)))
+    "ROUTE" => :consult(:open(parse_route(text)))
     "FETCH" => :consult(parse_fetch(text))
     "CLOSE" => :consult(:close(positive(only_word(text))))
     else => fail Rejection.unknown_command
@@ -75,10 +77,17 @@ fn parse_point(text: Str) -> Query {
   (first, last) = arguments.period(period) else fail Rejection.bad_hours
   Query {
     fields: arguments.fields(fields) else fail Rejection.bad_fields,
-    place: arguments.place(place) else fail Rejection.bad_place,
+    route: routes.staying_at(arguments.place(place) else fail Rejection.bad_place),
     first,
     last,
   }
+}
+
+fn parse_route(text: Str) -> Query {
+  (fields, waypoints) = first_word(text)
+  route = arguments.route(waypoints.words().list()) else fail Rejection.bad_route
+  (first, last) = routes.period(route)
+  Query { fields: arguments.fields(fields) else fail Rejection.bad_fields, route, first, last }
 }
 
 fn parse_fetch(text: Str) -> ReaderRequest {

@@ -11,6 +11,7 @@ pub type Rejection =
   | bad_fields
   | bad_value
   | bad_place
+  | bad_route  // A waypoint is malformed, or isn't later than the one before.
   | no_run
   | not_yours   // Another producer began the run.
   | conflict    // The run was begun with a different declaration.

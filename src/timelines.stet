@@ -2,10 +2,11 @@
 import ./declaration { Fields }
 import ./grid { Place }
 import ./hours { Hour }
+import ./routes { Route, place_at }
 import ./stitching { Lineup, Reading }
 
 // Both hours are included.
-pub data Query { fields: Fields, place: Place, first: Hour, last: Hour } where first <= last
+pub data Query { fields: Fields, route: Route, first: Hour, last: Hour } where first <= last
 
 // There's a reading for each of the query's fields, in the same order.
 pub data Row { hour: Hour, place: Place, readings: List<Reading> }
@@ -35,7 +36,7 @@ pub fn Cursor.fetch(edit self, lineup: Lineup, max_rows: Size) -> List<Row> {
 }
 
 fn answers(row: Row, query: Query, lineup: Lineup) -> Bool {
-  row.place == query.place
+  row.place == place_at(query.route, row.hour)
     and row.readings.size == query.fields.size
     and every f, field in query.fields {
       row.readings[f] == lineup.reading(field, row.place, row.hour)
@@ -43,6 +44,6 @@ fn answers(row: Row, query: Query, lineup: Lineup) -> Bool {
 }
 
 fn row_at(query: Query, lineup: Lineup, hour: Hour) -> Row {
-  place = query.place
+  place = place_at(query.route, hour)
   Row { hour, place, readings: query.fields.map(field => lineup.reading(field, place, hour)) }
 }

@@ -6,7 +6,12 @@ test "however it's fetched, a timeline has each hour once, with the same reading
   lineup = Lineup([
     run_of("m@1970-01-01T05Z lat=0 lon=0 hours=0..12/3 fields=rain", (_, lead, _) => lead * lead),
   ])
-  query = Query { fields: ["rain", "temp"], place: place(0, 0), first: 3, last: 22 }
+  query = Query {
+    fields: ["rain", "temp"],
+    route: routes.staying_at(place(0, 0)),
+    first: 3,
+    last: 22,
+  }
 
   var at_once = Cursor(query), in_parts = Cursor(query), rows = List<Row>()
   for size in sizes { rows += in_parts.fetch(lineup, size % 8) }
