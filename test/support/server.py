@@ -1,0 +1,49 @@
+"""Starts the built server, and talks to it. The test runner sets PROGRAM and PORT."""
+import atexit
+import os
+import secrets
+import socket
+import subprocess
+
+ADDRESS = ("127.0.0.1", int(os.environ["PORT"]))
+TOKEN = secrets.token_hex(16)
+
+
+def start():
+    process = subprocess.Popen(
+        [os.environ["PROGRAM"], "--listen", "%s:%d" % ADDRESS],
+        env={**os.environ, "TOKENS": f"agency:{TOKEN}"},
+        stdout=subprocess.PIPE,
+    )
+    atexit.register(process.kill)
+    assert process.stdout.readline().startswith(b"listening"), "the server didn't start"
+    return process
+
+
+class Client:
+    def __init__(self, is_producer=False):
+        self.socket = socket.create_connection(ADDRESS, timeout=60)
+        self.replies = self.socket.makefile()
+        if is_producer:
+            self.ask(f"AUTH {TOKEN}")
+
+    def ask(self, request):
+        """Returns the words after OK."""
+        self.socket.sendall(f"{request}\n".encode())
+        reply = self.replies.readline().split()
+        assert reply[:1] == ["OK"], f"{request[:200]} gave {reply}"
+        return reply[1:]
+
+    def listing(self, request):
+        """Returns the words after the count, and the lines that follow."""
+        count, *rest = self.ask(request)
+        return rest, [self.replies.readline().rstrip("\n") for _ in range(int(count))]
+
+    def fetch_all(self, query, batch_size):
+        cursor, _ = self.ask(query)
+        rows = []
+        while True:
+            status, batch = self.listing(f"FETCH {cursor} {batch_size}")
+            rows += batch
+            if status == ["done"]:
+                return rows
