@@ -5,14 +5,13 @@ import ./hours { Lead }
 import ./rejection { Rejection }
 import ./routes
 import ./timelines { Query }
-import ./values { Piece }
 
 pub type Request = sign_in(token: Text) | produce(ProducerRequest) | consult(ReaderRequest)
 
 // These need a producer who has signed in.
 pub type ProducerRequest =
   | begin(RunId, Declaration)
-  | put(RunId, field: Name, Lead, Piece)
+  | put(RunId, field: Name, Lead, numbers: Str)
   | list_missing(RunId)
   | commit(RunId)
   | abort(RunId)
@@ -59,7 +58,7 @@ fn parse_begin(text: Str) -> ProducerRequest {
   })
 }
 
-// There may be millions of values, so this doesn't make a list of the words.
+// There may be millions of values, so they're left as text until there's room for them.
 fn parse_put(text: Str) -> ProducerRequest {
   (run, after_run) = first_word(text)
   (field, after_field) = first_word(after_run)
@@ -68,7 +67,7 @@ fn parse_put(text: Str) -> ProducerRequest {
     run_id(run),
     Name.of(field) else fail Rejection.bad_fields,
     arguments.lead(lead) else fail Rejection.bad_hours,
-    arguments.piece(numbers) else fail Rejection.bad_value,
+    numbers,
   )
 }
 

@@ -1,4 +1,5 @@
 // One connection's pinned runs, and the cursors that are open on them.
+import cores
 import ./declaration { Fields }
 import ./rejection { Rejection }
 import ./runs { Run }
@@ -52,7 +53,17 @@ pub fn Reader.fetch(edit self, id: Int, max_rows: Int) -> Batch {
 
   edit pin = @pin else fail Rejection.no_pin
   edit cursor = pin.cursors.get(id) else fail Rejection.no_cursor
-  rows = cursor.fetch(pin.lineup, min(max_rows, max_rows_per_fetch))
+
+  // With hundreds of runs this can take a second, and other clients mustn't wait for it. It works
+  // on a copy, so that no hour is lost if it's stopped.
+  (advanced, rows) = cores.compute(() => {
+    var ahead = copy cursor
+    fetched = ahead.fetch(pin.lineup, min(max_rows, max_rows_per_fetch))
+    (ahead, fetched)
+  }) else fail Rejection.busy
+
+  cursor = advanced
+
   batch = Batch { fields: cursor.query.fields, rows, is_last: cursor.hours_left() == 0 }
   if batch.is_last { pin.cursors.swap_remove(id) }
   batch

@@ -20,7 +20,8 @@ pub type Rejection =
   | incomplete  // Some of the run's pieces haven't been sent.
   | rain_falls  // A rain total is below zero, or below the one before it.
   | committed   // The run can no longer be changed.
-  | full        // The server has as many runs as it can hold.
+  | full        // The server has too many runs, or too little memory.
+  | busy        // The server has too much work waiting, or is stopping.
   | no_pin      // Nothing was pinned, or the pin has ended.
   | no_cursor
   | too_many_cursors
