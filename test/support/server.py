@@ -9,10 +9,10 @@ ADDRESS = ("127.0.0.1", int(os.environ["PORT"]))
 TOKEN = secrets.token_hex(16)
 
 
-def start():
+def start(**settings):
     process = subprocess.Popen(
         [os.environ["PROGRAM"], "--listen", "%s:%d" % ADDRESS],
-        env={**os.environ, "TOKENS": f"agency:{TOKEN}"},
+        env={**os.environ, **settings, "TOKENS": f"agency:{TOKEN}"},
         stdout=subprocess.PIPE,
     )
     atexit.register(process.kill)
@@ -27,10 +27,13 @@ class Client:
         if is_producer:
             self.ask(f"AUTH {TOKEN}")
 
+    def reply_to(self, request):
+        self.socket.sendall(f"{request}\n".encode())
+        return self.replies.readline().split()
+
     def ask(self, request):
         """Returns the words after OK."""
-        self.socket.sendall(f"{request}\n".encode())
-        reply = self.replies.readline().split()
+        reply = self.reply_to(request)
         assert reply[:1] == ["OK"], f"{request[:200]} gave {reply}"
         return reply[1:]
 
