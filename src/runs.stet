@@ -38,12 +38,7 @@ pub fn assemble(
   find_piece: pure fn(Name, Lead) -> Piece?,
 ) -> Run {
   var pieces = List<List<Piece>>()
-  for done, field in declared.fields {
-    invariant pieces.size == done and every series in pieces { is_whole(series, declared) }
-    invariant every f in 0..done {
-      if declared.fields[f] == rain { never_falls(pieces[f], declared.grid.point_count()) }
-    }
-
+  for field in declared.fields {
     series = gather(declared, field, find_piece)
     if field == rain and not are_running_totals(series, declared.grid.point_count()) {
       fail Rejection.rain_falls

@@ -71,6 +71,8 @@ proof fn larger_piece_gives_more(cell: Cell, earlier: [Value], later: [Value]) {
   claim cell.interpolate(earlier) <= cell.interpolate(later)
 
   Cell { south_west, south_east, north_west, north_east, eastward, northward } = cell
+
+  // The cell's south edge keeps the order,
   larger_ends_give_more(
     earlier[south_west],
     earlier[south_east],
@@ -78,6 +80,8 @@ proof fn larger_piece_gives_more(cell: Cell, earlier: [Value], later: [Value]) {
     later[south_east],
     eastward,
   )
+
+  // and so does its north edge,
   larger_ends_give_more(
     earlier[north_west],
     earlier[north_east],
@@ -85,6 +89,8 @@ proof fn larger_piece_gives_more(cell: Cell, earlier: [Value], later: [Value]) {
     later[north_east],
     eastward,
   )
+
+  // and so does the line between them.
   larger_ends_give_more(
     blend(earlier[south_west], earlier[south_east], eastward),
     blend(earlier[north_west], earlier[north_east], eastward),
@@ -104,6 +110,7 @@ proof fn larger_ends_give_more(
   require start <= larger_start, end <= larger_end
   claim blend(start, end, along) <= blend(larger_start, larger_end, along)
 
+  // The exact answers are in order, and rounding keeps that.
   prove values.weighted_sum(start, end, along)
     <= values.weighted_sum(larger_start, larger_end, along)
 }
