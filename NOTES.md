@@ -16,3 +16,17 @@ SPEC.md is a brief. These are the guesses that the owner would most want to chec
 5. Once I've pinned the runs, nothing that a producer does changes my answers.
 6. A piece or a commit that was confirmed survives a crash.
 7. Nobody else can change or drop my run, and not even I can change it once it's committed.
+
+## Other rules
+- A run gives no rain for its first declared hour, since it has no total from the hour before. That hour's rain comes from another run, or is a gap.
+- Every field but `rain` is interpolated as a plain number, so wind should be sent as components and not as a direction. The server knows no units, so producers have to agree on them.
+- A piece has no way to mark a point as unknown.
+- Nothing is extrapolated past a grid's edge or a run's hours. A grid that goes all the way around the globe has no seam.
+- Values are rounded to thousandths at each stage of interpolation, so one may be 0.0015 from the exact answer, and an hour's rain 0.003. A step's hourly amounts of rain still add up to the rise in its total.
+- On a route, latitude and longitude each change at a steady rate, the short way around, and westward if it's a tie. That isn't a great circle, so a long leg needs more waypoints.
+- Before a route's first waypoint and after its last, the place is that waypoint. Waypoints have to be in order, at least a minute apart.
+- Rows give longitudes from -180 up to but not including 180.
+- Repeating `COMMIT`, or `BEGIN` with the same declaration while the run is open, succeeds and changes nothing. Repeating `ABORT` or `DROP` gets `no_run`.
+- A dropped run's name can be used again, by any producer. A reader who pinned the old run still gets the old values under that name.
+- Open runs count toward the 500, and never expire. Producers share that limit and the memory. A `PUT` that has no room gets `full`.
+- The connection is closed after `unknown_command`, `bad_token`, `try_later` or `too_long`, after five idle minutes, and if one request takes over two minutes to arrive. A client that the server has no room for gets `busy`.
