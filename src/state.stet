@@ -34,15 +34,21 @@ pub State is saved_state.Stored {
 
     pieces_are_fixed =
       after.pieces.all_changes(before.pieces, ((id, _, _), _, _) => { not after.is_committed(id) })
-    tx.guard_rule("a committed run never changes", loads_are_fixed and pieces_are_fixed)
-
-    visible_matches = after.loads.all_changes(before.loads, (id, _, _) => {
-      after.visible.has(id) == after.is_committed(id)
+    visible_is_fixed = after.visible.all_changes(before.visible, (id, _, _) => {
+      not before.visible.has(id) or not after.visible.has(id)
     })
 
+    is_fixed = loads_are_fixed and pieces_are_fixed and visible_is_fixed
+    tx.guard_rule("a committed run never changes", is_fixed)
+
+    // Either table can get out of step with the other, so this looks at the changes to both.
+    visible_matches = after.loads.all_changes(before.loads, (id, _, _) => after.shows_rightly(id))
+      and after.visible.all_changes(before.visible, (id, _, _) => after.shows_rightly(id))
     tx.guard_rule("a run is visible exactly while it's committed", visible_matches)
   }
 }
+
+fn State.shows_rightly(self, id: RunId) -> Bool { @visible.has(id) == @is_committed(id) }
 
 fn State.is_committed(self, id: RunId) -> Bool {
   @loads.read(id, load => load.is_committed) else false

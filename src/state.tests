@@ -1,4 +1,5 @@
 import ./arguments
+import ./fixtures { run_of }
 
 fn id_of(model: Str) -> RunId {
   arguments.run_id("{model}@2027-01-07T06Z") else panic("a bad model")
@@ -22,6 +23,11 @@ fn two_runs() -> State {
 
   state.commit("ann", id_of("done"))
   state
+}
+
+// It has the name and the declaration of "done", but another value.
+fn other_run() -> Frozen<Run> {
+  run_of("done@2027-01-07T06Z lat=50 lon=0 hours=0 fields=temp", (_, _, _) => 2)
 }
 
 fn is_allowed(make_edit: fn(edit State) fails Rejection) -> Bool {
@@ -51,6 +57,16 @@ test "the rules keep the visible runs the same as the committed ones" {
   })
 
   expect not is_allowed(state => state.loads.remove(id_of("done")))
+}
+
+test "the rules refuse to show or hide a run whose load hasn't changed" {
+  expect not is_allowed(state => state.make_visible(id_of("done_not"), one_point()))
+  expect not is_allowed(state => state.visible.remove(id_of("done")))
+  expect not is_allowed(state => state.visible.put(id_of("never_begun"), other_run()))
+}
+
+test "the rules refuse to swap the run that readers see for another" {
+  expect not is_allowed(state => state.visible.put(id_of("done"), other_run()))
 }
 
 test "dropping a run removes its pieces, and no others" {
