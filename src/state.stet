@@ -45,6 +45,25 @@ pub State is saved_state.Stored {
     visible_matches = after.loads.all_changes(before.loads, (id, _, _) => after.shows_rightly(id))
       and after.visible.all_changes(before.visible, (id, _, _) => after.shows_rightly(id))
     tx.guard_rule("a run is visible exactly while it's committed", visible_matches)
+
+    // Otherwise a run could be completed with pieces that were sent for another of the same name.
+    none_is_stray = after.pieces.all_changes(before.pieces, ((id, _, _), _, piece) => {
+      piece is none or after.loads.has(id)
+    })
+
+    none_is_left = after.loads.all_changes(before.loads, (id, _, _) => {
+      after.loads.has(id) or after.pieces.count_under(id) == 0
+    })
+
+    tx.guard_rule("a piece lasts no longer than its run", none_is_stray and none_is_left)
+
+    is_as_begun = after.loads.all_changes(before.loads, (_, was, now) => match (was, now) {
+      (some(first), some(second)) =>
+        first.producer == second.producer and first.declaration == second.declaration
+      else => true
+    })
+
+    tx.guard_rule("a run keeps its producer and its declaration", is_as_begun)
   }
 }
 

@@ -69,6 +69,24 @@ test "the rules refuse to swap the run that readers see for another" {
   expect not is_allowed(state => state.visible.put(id_of("done"), other_run()))
 }
 
+test "the rules refuse to leave a piece that a later run could inherit" {
+  open = id_of("done_not")
+  expect is_allowed(state => state.abort("ann", open))
+  expect not is_allowed(state => state.loads.remove(open))
+  expect not is_allowed(state => state.pieces.put((id_of("later"), "temp", 0), Frozen.of([2])))
+}
+
+test "the rules refuse to give an open run another producer or declaration" {
+  open = id_of("done_not")
+  expect not is_allowed(state => {
+    _ = state.loads.update(open, load => { load.producer = "bo" })
+  })
+
+  expect not is_allowed(state => {
+    _ = state.loads.update(open, load => { load.declaration.leads = [6] })
+  })
+}
+
 test "dropping a run removes its pieces, and no others" {
   var state = two_runs()
   state.drop("ann", id_of("done"))
