@@ -31,6 +31,10 @@ pub data Axis { first: Longitude, spacing: Spacing, count: PointCount }
 
 // Returns none unless `last` is one of the points, and they go around at most once.
 pub fn Axis.spanning(first: Longitude, last: Longitude, spacing: Spacing) -> Axis? {
+  claim if result is some(axis) {
+    axis.first == first and axis.spacing == spacing and first + (axis.count - 1) * spacing == last
+  }
+
   extent = last - first
   if extent < 0 or extent > full_circle or extent % spacing != 0 { return none }
   Axis { first, spacing, count: try PointCount.of(extent / spacing + 1) }
@@ -99,10 +103,41 @@ pub spec fn Grid.contains(self, place: Place) -> Bool {
     and (is_global or east <= (@longitudes.count - 1) * @longitudes.spacing)
 }
 
+// Where the value at a position in a piece is, going by the order in which PUT takes them.
+spec fn Grid.latitude_of(self, position: Int) -> Int {
+  @latitudes.first + position / @longitudes.count * @latitudes.spacing
+}
+
+spec fn Grid.longitude_of(self, position: Int) -> Int {
+  @longitudes.first + position % @longitudes.count * @longitudes.spacing
+}
+
+spec fn angle_eastward(from: Int, to: Int) -> Int { (to - from).floor_mod(full_circle) }
+
+// The cell's south-west corner is less than a spacing south and west of the place, by just the
+// fractions that it gives. Its other corners are one spacing on, unless the place is on that edge.
+pub spec fn Grid.surrounds(self, cell: Cell, place: Place) -> Bool {
+  Cell { south_west, south_east, north_west, north_east, eastward, northward } = cell
+  south = @latitude_of(south_west)
+  west = @longitude_of(south_west)
+  height = if northward.part == 0 { 0 } else { @latitudes.spacing }
+  width = if eastward.part == 0 { 0 } else { @longitudes.spacing }
+
+  place.latitude - south == northward.part < northward.whole == @latitudes.spacing
+    and angle_eastward(west, place.longitude) == eastward.part
+    and eastward.part < eastward.whole == @longitudes.spacing
+    and @latitude_of(south_east) == south
+    and @latitude_of(north_west) == @latitude_of(north_east) == south + height
+    and @longitude_of(north_west) == west
+    and @longitude_of(north_east) == @longitude_of(south_east)
+    and angle_eastward(west + width, @longitude_of(south_east)) == 0
+}
+
 // Returns none for a place outside the grid, since nothing is extrapolated.
 pub fn Grid.locate(self, place: Place) -> Cell? {
   claim (result is not none) == @contains(place)
   claim if result is some(cell) { cell.fits(@point_count()) }
+  claim if result is some(cell) { @surrounds(cell, place) }
 
   row = try @latitudes.bracket(place.latitude - @latitudes.first)
   column = try @longitudes.bracket_around(place.longitude)
@@ -117,13 +152,54 @@ pub fn Grid.locate(self, place: Place) -> Cell? {
   }
 }
 
+// Each corner counts for the area of the part of the cell that's across the place from it.
+spec fn Cell.weighted_sum(self, piece: [Value]) -> Int {
+  require @fits(piece.size)
+
+  (east, west) = (@eastward.part, @eastward.whole - @eastward.part)
+  (north, south) = (@northward.part, @northward.whole - @northward.part)
+  piece[@south_west] * south * west
+    + piece[@south_east] * south * east
+    + piece[@north_west] * north * west
+    + piece[@north_east] * north * east
+}
+
 // Bilinear interpolation. It rounds twice, so it's within a thousandth of the exact answer.
 pub fn Cell.interpolate(self, piece: [Value]) -> Value {
   proved require @fits(piece.size)
   spec corners = [piece[@south_west], piece[@south_east], piece[@north_west], piece[@north_east]]
   claim corners.any(corner => corner <= result) and corners.any(corner => corner >= result)
+  spec area = @eastward.whole * @northward.whole
+  claim -area < result * area - @weighted_sum(piece) <= area
 
   south = blend(piece[@south_west], piece[@south_east], @eastward)
   north = blend(piece[@north_west], piece[@north_east], @eastward)
+  spec exact_south = values.weighted_sum(piece[@south_west], piece[@south_east], @eastward)
+  spec exact_north = values.weighted_sum(piece[@north_west], piece[@north_east], @eastward)
+  prove @weighted_sum(piece) == values.weighted_sum(exact_south, exact_north, @northward)
+  proof rounding_adds_up(south, north, exact_south, exact_north, @eastward.whole, @northward)
   blend(south, north, @northward)
+}
+
+// Blending two values that are each within a half of exact gives one that's within a whole.
+proof fn rounding_adds_up(
+  start: Value,
+  end: Value,
+  exact_start: Int,
+  exact_end: Int,
+  scale: Int,
+  along: Fraction,
+) {
+  require -scale < 2 * (start * scale - exact_start) <= scale
+  require -scale < 2 * (end * scale - exact_end) <= scale
+
+  spec area = scale * along.whole
+  spec exact = values.weighted_sum(exact_start, exact_end, along)
+  claim -area < blend(start, end, along) * area - exact <= area
+
+  inherited = values.weighted_sum(start * scale - exact_start, end * scale - exact_end, along)
+  added = blend(start, end, along) * along.whole - values.weighted_sum(start, end, along)
+  prove -area < 2 * inherited <= area
+  prove -area < 2 * added * scale <= area
+  prove blend(start, end, along) * area - exact == inherited + added * scale
 }
