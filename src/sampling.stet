@@ -20,10 +20,65 @@ pub spec fn covers(run: Run, field: Name, place: Place, hour: Hour) -> Bool {
     and lead <= leads[leads.size - 1]
 }
 
+// The run's own value at a place, at one of its declared leads. For rain, that's a running total.
+pub spec fn declared_value(run: Run, field: Name, place: Place, lead: Int) -> Value? {
+  cell = try run.declared.grid.locate(place)
+  piece = try run.piece(field, lead)
+  if cell.fits(piece.size) { cell.interpolate(piece) } else { none }
+}
+
+// Whether these are declared leads, with no other between them.
+pub spec fn is_step(run: Run, first_lead: Int, last_lead: Int) -> Bool {
+  leads = run.declared.leads
+  any step in 1..leads.size { leads[step - 1] == first_lead and leads[step] == last_lead }
+}
+
+// How much of a step's rain has fallen after some of its hours, to the nearest thousandth.
+spec fn fallen(rise: Int, elapsed: Int, length: Int) -> Int {
+  opaque
+
+  claim if elapsed == 0 { result == 0 }
+  claim if elapsed == length and length > 0 { result == rise }
+
+  if length <= 0 { 0 } else { (2 * rise * elapsed + length).floor_div(2 * length) }
+}
+
+// It's this hour's share of the rise in the run's total, at this place, over the step that it
+// names.
+pub spec fn is_share_of_rain(found: Sample, run: Run, place: Place, lead: Int) -> Bool {
+  Sample { amount, first_lead, last_lead } = found
+  start = declared_value(run, rain, place, first_lead) else return false
+  end = declared_value(run, rain, place, last_lead) else return false
+  (elapsed, length) = (lead - first_lead, last_lead - first_lead)
+  is_step(run, first_lead, last_lead)
+    and first_lead < lead <= last_lead
+    and amount == fallen(end - start, elapsed, length) - fallen(end - start, elapsed - 1, length)
+}
+
+// It's the run's own value, or else the nearest thousandth to a line between the two that it names.
+pub spec fn is_interpolated(found: Sample, run: Run, field: Name, place: Place, lead: Int) -> Bool {
+  Sample { amount, first_lead, last_lead } = found
+  start = declared_value(run, field, place, first_lead) else return false
+  end = declared_value(run, field, place, last_lead) else return false
+  if first_lead == last_lead { return lead == first_lead and amount == start }
+  length = last_lead - first_lead
+  error = amount * length - (start * (last_lead - lead) + end * (lead - first_lead))
+  is_step(run, first_lead, last_lead)
+    and first_lead < lead < last_lead
+    and -length < 2 * error <= length
+}
+
 pub fn sample(run: Run, field: Name, place: Place, hour: Hour) -> Sample? {
   claim (result is not none) == covers(run, field, place, hour)
   claim if result is some(found) { found.first_lead <= hour - run.id.issued <= found.last_lead }
   claim if result is some(found) and field == rain { found.amount >= 0 }
+  claim if result is some(found) and field == rain {
+    is_share_of_rain(found, run, place, hour - run.id.issued)
+  }
+
+  claim if result is some(found) and field != rain {
+    is_interpolated(found, run, field, place, hour - run.id.issued)
+  }
 
   leads = run.declared.leads
   lead = hour - run.id.issued
@@ -32,16 +87,21 @@ pub fn sample(run: Run, field: Name, place: Place, hour: Hour) -> Sample? {
   cell = try run.declared.grid.locate(place)
 
   step = leads.partition_point(each => each < lead)
+  prove run.piece(field, leads[step]) == series[step]
   if field != rain and leads[step] == lead {
     return Sample { amount: cell.interpolate(series[step]), first_lead: lead, last_lead: lead }
   }
 
   if step == 0 { return none }
+  prove run.piece(field, leads[step - 1]) == series[step - 1]
   first_lead = leads[step - 1]
   last_lead = leads[step]
   start = cell.interpolate(series[step - 1])
   end = cell.interpolate(series[step])
   along = Fraction { part: lead - first_lead, whole: last_lead - first_lead }
+  prove is_step(run, first_lead, last_lead)
+  prove declared_value(run, field, place, first_lead) == start
+  prove declared_value(run, field, place, last_lead) == end
   proof if field == rain {
     larger_piece_gives_more(cell, series[step - 1], series[step])
   }
@@ -61,8 +121,41 @@ fn rain_in_hour(start: Value, end: Value, along: Fraction) -> Int {
   require along.part >= 1
   claim if start <= end { result >= 0 }
   claim if along.whole == 1 { result == end - start }
+  claim result
+    == fallen(end - start, along.part, along.whole)
+      - fallen(end - start, along.part - 1, along.whole)
 
   blend(start, end, along) - Int(blend(start, end, Fraction { ..along, part: along.part - 1 }))
+}
+
+// However a step's rain is rounded, its hours add up to the rise in its total.
+pub proof fn no_rain_is_lost(
+  run: Run,
+  place: Place,
+  first_lead: Lead,
+  last_lead: Lead,
+  samples: [Sample],
+) {
+  require is_step(run, first_lead, last_lead), samples.size == last_lead - first_lead
+  require every i, found in samples { is_share_of_rain(found, run, place, first_lead + i + 1) }
+  claim declared_value(run, rain, place, first_lead) is some(start)
+    and declared_value(run, rain, place, last_lead) is some(end)
+    and samples.sum(found => found.amount) == end - start
+
+  rise = (declared_value(run, rain, place, last_lead) else 0)
+    - (declared_value(run, rain, place, first_lead) else 0)
+  length = last_lead - first_lead
+  prove every found in samples {
+    found.first_lead == first_lead and found.last_lead == last_lead
+  }
+
+  prove every i, found in samples {
+    found.amount == fallen(rise, i + 1, length) - fallen(rise, i, length)
+  }
+
+  prove every n in 0..=length {
+    samples[..n].sum(found => found.amount) == fallen(rise, n, length)
+  }
 }
 
 proof fn larger_piece_gives_more(cell: Cell, earlier: [Value], later: [Value]) {

@@ -44,3 +44,21 @@ test "a step's hours share its rain evenly, and lose none of it" (
   expect shares.sum() == Int(end) - start
   expect shares.all(share => (share * whole - (Int(end) - start)).abs() < whole)
 }
+
+test "between grid points, a run's hours add up to the rise in its total there" (
+  firsts: [u16; 4],
+  rises: [u16; 4],
+  north: u8,
+  east: u8,
+) {
+  // `total` holds the same numbers as `rain`, but is sampled as a plain field.
+  run = run_of(
+    "m@1970-01-01T00Z lat=0..1 lon=0..1 hours=0,1,8 fields=total,rain",
+    (_, lead, point) => firsts[point] + Int(rises[point]) * lead / 8,
+  )
+  spot = place(north % 11, east % 11)
+  totals = [0, 8].filter_map(hour => sample(run, "total", spot, hour)?.amount)
+  amounts =
+    List.filled_by(9, hour => hour).filter_map(hour => sample(run, "rain", spot, hour)?.amount)
+  expect amounts.size == 8 and amounts.sum() == totals[1] - totals[0]
+}
