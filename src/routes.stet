@@ -1,5 +1,5 @@
 // Where a traveler is at each hour.
-import ./grid { Latitude, Place, normal_longitude }
+import ./grid { Latitude, Place, full_circle, normal_longitude }
 import ./hours { Hour, Minute }
 
 pub data Waypoint { place: Place, time: Minute }
@@ -20,9 +20,32 @@ pub fn period(route: Route) -> (Hour, Hour) {
   (route[0].time / 60, route[route.size - 1].time.ceil_div(60))
 }
 
+// The turn from one meridian to another, the short way around, and westward if it's a tie.
+spec fn short_turn(from: Int, to: Int) -> Int {
+  east = (to - from).floor_mod(full_circle)
+  if 2 * east < full_circle { east } else { east - full_circle }
+}
+
+// Whether a place has covered the same share of a leg as the time has, to a millionth of a degree.
+pub spec fn is_on_leg(place: Place, start: Waypoint, end: Waypoint, now: Int) -> Bool {
+  (elapsed, duration) = (now - start.time, end.time - start.time)
+  north_error = (place.latitude - start.place.latitude) * duration
+    - (end.place.latitude - start.place.latitude) * elapsed
+  east_error = short_turn(start.place.longitude, place.longitude) * duration
+    - short_turn(start.place.longitude, end.place.longitude) * elapsed
+  -duration < north_error < duration and -duration < east_error < duration
+}
+
 // The traveler waits at the first waypoint until it's time to leave, and stays at the last.
 pub fn place_at(route: Route, hour: Hour) -> Place {
   claim if route.size == 1 { result == route[0].place }
+  claim if hour * 60 < route[0].time { result == route[0].place }
+  claim if hour * 60 >= route[route.size - 1].time { result == route[route.size - 1].place }
+  claim every leg in 1..route.size {
+    if route[leg - 1].time <= hour * 60 < route[leg].time {
+      is_on_leg(result, route[leg - 1], route[leg], hour * 60)
+    }
+  }
 
   now = hour * 60
   next = route.partition_point(waypoint => waypoint.time <= now)
@@ -34,6 +57,7 @@ pub fn place_at(route: Route, hour: Hour) -> Place {
 // Latitude and longitude each change at a steady rate, going the short way around.
 fn between(start: Waypoint, end: Waypoint, now: Int) -> Place {
   require start.time <= now < end.time
+  claim is_on_leg(result, start, end, now)
 
   elapsed = now - start.time
   duration = end.time - start.time

@@ -50,6 +50,7 @@ pub fn Lineup.reading(self, field: Name, place: Place, hour: Hour) -> Reading {
   }
 
   claim if result is :value(_, found) and field == runs.rain { found.amount >= 0 }
+  claim if result is :gap(gap) { @is_true_reason(gap, field, place) }
 
   for run in @runs {
     if sample(run.value, field, place, hour) is some(found) { return :value(run.id, found) }
@@ -58,9 +59,35 @@ pub fn Lineup.reading(self, field: Name, place: Place, hour: Hour) -> Reading {
   :gap(@explain_gap(field, place))
 }
 
+pub spec fn Lineup.is_true_reason(self, gap: Gap, field: Name, place: Place) -> Bool {
+  has_field = any run in @runs { run.declared.fields.has(field) }
+  reaches = any run in @runs {
+    run.declared.fields.has(field) and run.declared.grid.contains(place)
+  }
+
+  match gap {
+    :no_field => not has_field
+    :no_area => has_field and not reaches
+    :no_hour => reaches
+  }
+}
+
 fn Lineup.explain_gap(self, field: Name, place: Place) -> Gap {
+  claim @is_true_reason(result, field, place)
+
   var gap = Gap.no_field
-  for run in @runs {
+  for done, run in @runs {
+    invariant gap
+      == if @runs[..done].any(seen => seen.declared.fields.has(field)) {
+        :no_area
+      } else {
+        :no_field
+      }
+
+    invariant every seen in @runs[..done] {
+      not (seen.declared.fields.has(field) and seen.declared.grid.contains(place))
+    }
+
     if not run.declared.fields.has(field) { continue }
     if run.declared.grid.locate(place) is not none { return :no_hour }
     gap = :no_area
