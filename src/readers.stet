@@ -4,7 +4,7 @@ import ./declaration { Fields }
 import ./rejection { Rejection }
 import ./runs { Run }
 import ./stitching { Lineup }
-import ./timelines { Cursor, Query, Row }
+import ./timelines { Cursor, Query, Row, answers }
 
 // A pin keeps dropped runs in memory, so it can't be held forever.
 const pin_lifetime = 15m
@@ -13,9 +13,27 @@ const max_rows_per_fetch = 240
 
 // A cursor ends with its pin, so it never sees another set of runs.
 type Pin { lineup: Lineup, ends: MonotonicTime, cursors: Map<Int, Cursor> = Map() }
+  claim every _, cursor in @cursors { cursor.next_hour() <= cursor.query.last }
 
 // Ids are never used twice, so an ended cursor's id can't fetch from a later one.
 pub type Reader { pin: Pin?, last_cursor_id: Size }
+  claim if @pin is some(pin) {
+    every id, _ in pin.cursors { id <= @last_cursor_id }
+  }
+  // Only a fetch moves a cursor.
+  claim every method except [fetch] {
+    every id: Int {
+      if (old self).cursor(id) is some(was) and @cursor(id) is some(now) { now == was }
+    }
+  }
+
+pub spec fn Reader.lineup(self) -> Lineup? { @pin?.lineup }
+
+pub spec fn Reader.cursor(self, id: Int) -> Cursor? { (try @pin).cursors.get(id) }
+
+spec fn Reader.keeps_cursors_but(self, id: Int, was: Reader) -> Bool {
+  every other: Int { other == id or @cursor(other) == was.cursor(other) }
+}
 
 pub fn Reader.new() -> Reader { Reader { pin: none, last_cursor_id: 0 } }
 
@@ -36,6 +54,17 @@ pub fn Reader.unpin_if_expired(edit self, now: MonotonicTime) {
 pub data Opened { id: Int, hour_count: Int }
 
 pub fn Reader.open(edit self, take query: Query) -> Opened {
+  claim succeeds == (old @pin is some(pin) and pin.cursors.size < max_cursors)
+  claim if fails { identical(self, old self) }
+  claim if succeeds {
+    @cursor(result.id) is some(cursor)
+      and cursor.query == query
+      and cursor.fetched == 0
+      and result.hour_count == query.last + 1 - query.first
+      and result.id > old @last_cursor_id
+      and @keeps_cursors_but(result.id, old self)
+  }
+
   edit pin = @pin else fail Rejection.no_pin
   if pin.cursors.size >= max_cursors { fail Rejection.too_many_cursors }
   @last_cursor_id += 1
@@ -50,6 +79,31 @@ pub data Batch { fields: Fields, rows: List<Row>, is_last: Bool }
 // The cursor is closed after its last row.
 pub fn Reader.fetch(edit self, id: Int, max_rows: Int) -> Batch {
   require max_rows >= 1
+
+  // A fetch that fails loses no hours, and an open cursor is only refused if the server is busy.
+  claim if fails { identical(self, old self) }
+  claim if (old self).cursor(id) is none { fails } else { succeeds or fails :busy }
+  claim @keeps_cursors_but(id, old self)
+
+  // It gives the hours that come next, at least one of them, from the pinned runs.
+  claim if succeeds and (old self).cursor(id) is some(was) and (old self).lineup() is some(lineup) {
+    result.fields == was.query.fields
+      and 1
+        <= result.rows.size
+        == min(min(max_rows, max_rows_per_fetch), was.query.last + 1 - was.next_hour())
+      and every i, row in result.rows {
+        row.hour == was.next_hour() + i and answers(row, was.query, lineup)
+      }
+  }
+
+  // It says `done` exactly at the last hour, and until then the cursor waits at the next one.
+  claim if succeeds and (old self).cursor(id) is some(was) {
+    reached = was.next_hour() + result.rows.size
+    result.is_last == (reached == was.query.last + 1) and match @cursor(id) {
+      some(now) => not result.is_last and now.query == was.query and now.next_hour() == reached
+      none => result.is_last
+    }
+  }
 
   edit pin = @pin else fail Rejection.no_pin
   edit cursor = pin.cursors.get(id) else fail Rejection.no_cursor
@@ -70,6 +124,8 @@ pub fn Reader.fetch(edit self, id: Int, max_rows: Int) -> Batch {
 }
 
 pub fn Reader.close(edit self, id: Int) {
+  claim @cursor(id) is none and @keeps_cursors_but(id, old self)
+
   edit pin = @pin else fail Rejection.no_pin
   if pin.cursors.swap_remove(id) is none { fail Rejection.no_cursor }
 }

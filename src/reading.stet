@@ -5,6 +5,14 @@ import ./replies
 import ./state { database }
 
 pub fn respond(edit reader: Reader, request: ReaderRequest) -> Text {
+  // Only FETCH takes rows from a cursor. It does so once, and replies with all of them.
+  claim Reader.fetch.calls.size == if request is :fetch(_, _) { 1 } else { 0 }
+  claim before Reader.fetch(_, id, max_rows) {
+    request is :fetch(asked, count) and id == asked and max_rows == count
+  }
+
+  claim every Reader.fetch(_, _, _) returned batch { succeeds and result == replies.batch(batch) }
+
   match request {
     :pin => replies.listing(reader.pin_runs(database.state().visible_runs(), Clock.monotonic()))
     :unpin => {

@@ -20,6 +20,8 @@ pub fn Cursor.new(take query: Query) -> Cursor {
   Cursor { query }
 }
 
+pub spec fn Cursor.next_hour(self) -> Int { @query.first + @fetched }
+
 pub fn Cursor.hours_left(self) -> Int { @query.last + 1 - @query.first - @fetched }
 
 pub fn Cursor.fetch(edit self, lineup: Lineup, max_rows: Size) -> List<Row> {
@@ -35,7 +37,7 @@ pub fn Cursor.fetch(edit self, lineup: Lineup, max_rows: Size) -> List<Row> {
   rows
 }
 
-fn answers(row: Row, query: Query, lineup: Lineup) -> Bool {
+pub spec fn answers(row: Row, query: Query, lineup: Lineup) -> Bool {
   row.place == place_at(query.route, row.hour)
     and row.readings.size == query.fields.size
     and every f, field in query.fields {
