@@ -20,6 +20,7 @@ pub type Reader { pin: Pin?, last_cursor_id: Size }
   claim if @pin is some(pin) {
     every id, _ in pin.cursors { id <= @last_cursor_id }
   }
+  claim every method except [pin_runs] { @keeps_runs_of(old self) }
   // Only a fetch moves a cursor.
   claim every method except [fetch] {
     every id: Int {
@@ -28,6 +29,11 @@ pub type Reader { pin: Pin?, last_cursor_id: Size }
   }
 
 pub spec fn Reader.lineup(self) -> Lineup? { @pin?.lineup }
+
+// A pin may have ended, but its runs haven't changed, and no other pin has begun.
+pub spec fn Reader.keeps_runs_of(self, was: Reader) -> Bool {
+  @lineup() is none or @lineup() == was.lineup()
+}
 
 pub spec fn Reader.cursor(self, id: Int) -> Cursor? { (try @pin).cursors.get(id) }
 
@@ -39,6 +45,11 @@ pub fn Reader.new() -> Reader { Reader { pin: none, last_cursor_id: 0 } }
 
 // Returns the runs' names, with the most preferred first.
 pub fn Reader.pin_runs(edit self, available: [Frozen<Run>], now: MonotonicTime) -> List<Text> {
+  claim @pin is some(pin)
+    and is_permutation(pin.lineup.runs, available)
+    and pin.cursors.is_empty()
+    and pin.ends == now + pin_lifetime
+
   lineup = Lineup(available)
   names = lineup.runs.map(run => run.id.text())
   @pin = Pin { lineup, ends: now + pin_lifetime }
@@ -48,6 +59,12 @@ pub fn Reader.pin_runs(edit self, available: [Frozen<Run>], now: MonotonicTime) 
 pub fn Reader.unpin(edit self) { @pin = none }
 
 pub fn Reader.unpin_if_expired(edit self, now: MonotonicTime) {
+  claim if old @pin is some(pin) and now < pin.ends {
+    identical(self, old self)
+  } else {
+    @pin is none
+  }
+
   if @pin is some(pin) and now >= pin.ends { @unpin() }
 }
 

@@ -1,10 +1,15 @@
-// Carries out a reader's requests. Only PIN looks at the store.
+// Carries out a reader's requests.
+import server/saved_state
 import ./protocol { ReaderRequest }
 import ./readers { Reader }
 import ./replies
 import ./state { database }
 
 pub fn respond(edit reader: Reader, request: ReaderRequest) -> Text {
+  // Only PIN looks at the store, so nothing that a producer does can reach another reply.
+  claim never uses saved_state.Store except [pin]
+  claim request is :pin or (pin never called and reader.keeps_runs_of(old reader))
+
   // Only FETCH takes rows from a cursor. It does so once, and replies with all of them.
   claim Reader.fetch.calls.size == if request is :fetch(_, _) { 1 } else { 0 }
   claim before Reader.fetch(_, id, max_rows) {
@@ -14,7 +19,7 @@ pub fn respond(edit reader: Reader, request: ReaderRequest) -> Text {
   claim every Reader.fetch(_, _, _) returned batch { succeeds and result == replies.batch(batch) }
 
   match request {
-    :pin => replies.listing(reader.pin_runs(database.state().visible_runs(), Clock.monotonic()))
+    :pin => pin(edit reader)
     :unpin => {
       reader.unpin()
       "OK"
@@ -29,4 +34,8 @@ pub fn respond(edit reader: Reader, request: ReaderRequest) -> Text {
       "OK"
     }
   }
+}
+
+fn pin(edit reader: Reader) -> Text {
+  replies.listing(reader.pin_runs(database.state().visible_runs(), Clock.monotonic()))
 }

@@ -49,6 +49,9 @@ pub fn handle_connection(edit connection: listener.Connection, tokens: config.To
 }
 
 fn Session.respond(edit self, socket: net.Conn, tokens: config.Tokens, line: [u8]) -> Text {
+  // Not even a producer's request on the same connection changes what's pinned.
+  claim @reader.keeps_runs_of(old @reader) or protocol.parse returned :consult(:pin)
+
   @reader.unpin_if_expired(Clock.monotonic())
   match protocol.parse(line) {
     :sign_in(token) => {
