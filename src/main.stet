@@ -9,6 +9,7 @@ import server/config
 import server/listener
 import server/rules
 import server/saved_state
+import ./producing
 import ./state { database }
 import ./talk
 
@@ -33,6 +34,9 @@ fn main() {
 }
 
 fn serve(address: net.Address, tokens: config.Tokens) {
+  // A client has no way to write that gets past the claims of `State.apply`.
+  claim never uses saved_state.Store except [saved_state.Database.state, producing.save]
+
   has_listened = listener.serve(
     address.host,
     address.port,

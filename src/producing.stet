@@ -3,28 +3,27 @@ import cores
 import server/config
 import server/rules
 import ./arguments
+import ./declaration { RunId }
 import ./grid { max_points }
 import ./protocol { ProducerRequest }
 import ./rejection { Rejection }
 import ./replies
-import ./state { State, database }
+import ./state { Change, State, database }
 import ./values { Piece }
 
 // Reading and saving a piece briefly takes many times the memory that it keeps.
 const peak_bytes_per_value = 48
 
 pub fn respond(producer: Str, request: ProducerRequest) -> Text {
+  claim before State.apply(_, author, _, _) { author == producer }
+
   match request {
-    :begin(id, declaration) => {
-      "{save(state => state.begin(producer, id, declaration))} {declaration.piece_count()}"
-    }
-    :put(id, field, lead, numbers) => {
-      piece = read_piece(numbers)
-      save(state => state.put(producer, id, field, lead, piece))
-    }
-    :commit(id) => save(state => state.commit(producer, id))
-    :abort(id) => save(state => state.abort(producer, id))
-    :drop(id) => save(state => state.drop(producer, id))
+    :begin(id, declaration) =>
+      "{save(producer, id, :begin(declaration))} {declaration.piece_count()}"
+    :put(id, field, lead, numbers) => save(producer, id, :put(field, lead, read_piece(numbers)))
+    :commit(id) => save(producer, id, :commit)
+    :abort(id) => save(producer, id, :abort)
+    :drop(id) => save(producer, id, :drop)
     :list_missing(id) => {
       missing = database.state().missing_pieces(producer, id)
       replies.listing(missing.map(((field, lead)) => "{field} {lead}"))
@@ -47,7 +46,7 @@ fn read_piece(numbers: Str) -> Piece {
 }
 
 // Returns the reply that confirms the change.
-fn save(change: pure fn(edit State) fails Rejection uses nothing) -> Text {
-  database.change(rules.no_caller(), (state, _) => change(edit state))
+fn save(producer: Str, id: RunId, change: Change) -> Text {
+  database.change(rules.no_caller(), (state, _) => state.apply(producer, id, change))
   "OK"
 }

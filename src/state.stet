@@ -85,8 +85,39 @@ fn State.open_declaration(self, producer: Str, id: RunId) -> Declaration {
   load.declaration
 }
 
+pub type Change = begin(Declaration) | put(field: Name, Lead, Piece) | commit | abort | drop
+
+// Every write by a producer goes through here, so these claims also cover one that's added later.
+pub fn State.apply(edit self, producer: Str, id: RunId, change: Change) {
+  // A run belongs to whoever began it, and nobody else can change or remove any part of it.
+  claim if (old @loads).row(id) is some(load) and load.producer != producer {
+    fails :not_yours and @has_same_run(id, old self)
+  }
+
+  claim if succeeds and @loads.row(id) is some(load) { load.producer == producer }
+  claim every other: RunId { other == id or @has_same_run(other, old self) }
+
+  match change {
+    :begin(declaration) => @begin(producer, id, declaration)
+    :put(field, lead, piece) => @put(producer, id, field, lead, piece)
+    :commit => @commit(producer, id)
+    :abort => @abort(producer, id)
+    :drop => @drop(producer, id)
+  }
+}
+
+spec fn State.has_same_run(self, id: RunId, was: State) -> Bool {
+  @loads.row(id) == was.loads.row(id)
+    and @visible.row(id) == was.visible.row(id)
+    and every field: Name {
+      every lead: Lead {
+        @pieces.row((id, field, lead)) == was.pieces.row((id, field, lead))
+      }
+    }
+}
+
 // Beginning a run again with the same declaration changes nothing, so a producer can retry.
-pub fn State.begin(edit self, producer: Str, id: RunId, declaration: Declaration) {
+fn State.begin(edit self, producer: Str, id: RunId, declaration: Declaration) {
   if @loads.has(id) {
     if @open_declaration(producer, id) != declaration { fail Rejection.conflict }
     return
@@ -97,7 +128,7 @@ pub fn State.begin(edit self, producer: Str, id: RunId, declaration: Declaration
 }
 
 // Replaces the piece if it has been sent before.
-pub fn State.put(edit self, producer: Str, id: RunId, field: Name, lead: Lead, piece: Piece) {
+fn State.put(edit self, producer: Str, id: RunId, field: Name, lead: Lead, piece: Piece) {
   declared = @open_declaration(producer, id)
   if not declared.fields.has(field) or not declared.leads.has(lead) { fail Rejection.undeclared }
   if piece.size != declared.grid.point_count() { fail Rejection.wrong_size }
@@ -117,7 +148,7 @@ pub fn State.missing_pieces(self, producer: Str, id: RunId) -> List<(Name, Lead)
 }
 
 // Committing a run again changes nothing, so a producer can retry.
-pub fn State.commit(edit self, producer: Str, id: RunId) {
+fn State.commit(edit self, producer: Str, id: RunId) {
   load = @own_load(producer, id)
   if load.is_committed { return }
   @make_visible(id, load.declaration)
@@ -125,13 +156,13 @@ pub fn State.commit(edit self, producer: Str, id: RunId) {
 }
 
 // Unlike `drop`, this can't remove a run whose commit succeeded without the producer hearing of it.
-pub fn State.abort(edit self, producer: Str, id: RunId) {
+fn State.abort(edit self, producer: Str, id: RunId) {
   if @own_load(producer, id).is_committed { fail Rejection.committed }
   @drop(producer, id)
 }
 
 // Readers who have pinned the run keep it until their pins end.
-pub fn State.drop(edit self, producer: Str, id: RunId) {
+fn State.drop(edit self, producer: Str, id: RunId) {
   _ = @own_load(producer, id)
   @loads.remove(id)
   @visible.remove(id)

@@ -52,6 +52,13 @@ fn Session.respond(edit self, socket: net.Conn, tokens: config.Tokens, line: [u8
   // Not even a producer's request on the same connection changes what's pinned.
   claim @reader.keeps_runs_of(old @reader) or protocol.parse returned :consult(:pin)
 
+  // A connection acts as the owner of a token that it has sent, and as nobody else.
+  claim before producing.respond(producer, _) { old @producer == producer }
+  claim @producer == old @producer
+    or any auth_throttle.verify_token_text(_, _, _) returned outcome {
+      outcome is :valid(name) and @producer == name
+    }
+
   @reader.unpin_if_expired(Clock.monotonic())
   match protocol.parse(line) {
     :sign_in(token) => {
