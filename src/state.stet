@@ -1,4 +1,6 @@
 // The stored runs, and the changes that producers make to them.
+part state_rules
+
 import server/saved_state
 import server/store
 import ./declaration { Declaration, Name, RunId }
@@ -24,50 +26,6 @@ pub type State {
 pub State is store.Tables
 
 pub const database = saved_state.Database<State>.new()
-
-pub State is saved_state.Stored {
-  // This runs after every change, and nothing is saved if a rule is broken.
-  fn rules(before: State, after: State, edit tx: saved_state.Tx) {
-    loads_are_fixed = after.loads.all_changes(before.loads, (id, _, _) => {
-      not before.is_committed(id) or not after.loads.has(id)
-    })
-
-    pieces_are_fixed =
-      after.pieces.all_changes(before.pieces, ((id, _, _), _, _) => { not after.is_committed(id) })
-    visible_is_fixed = after.visible.all_changes(before.visible, (id, _, _) => {
-      not before.visible.has(id) or not after.visible.has(id)
-    })
-
-    is_fixed = loads_are_fixed and pieces_are_fixed and visible_is_fixed
-    tx.guard_rule("a committed run never changes", is_fixed)
-
-    // Either table can get out of step with the other, so this looks at the changes to both.
-    visible_matches = after.loads.all_changes(before.loads, (id, _, _) => after.shows_rightly(id))
-      and after.visible.all_changes(before.visible, (id, _, _) => after.shows_rightly(id))
-    tx.guard_rule("a run is visible exactly while it's committed", visible_matches)
-
-    // Otherwise a run could be completed with pieces that were sent for another of the same name.
-    none_is_stray = after.pieces.all_changes(before.pieces, ((id, _, _), _, piece) => {
-      piece is none or after.loads.has(id)
-    })
-
-    none_is_left = after.loads.all_changes(before.loads, (id, _, _) => {
-      after.loads.has(id) or after.pieces.count_under(id) == 0
-    })
-
-    tx.guard_rule("a piece lasts no longer than its run", none_is_stray and none_is_left)
-
-    is_as_begun = after.loads.all_changes(before.loads, (_, was, now) => match (was, now) {
-      (some(first), some(second)) =>
-        first.producer == second.producer and first.declaration == second.declaration
-      else => true
-    })
-
-    tx.guard_rule("a run keeps its producer and its declaration", is_as_begun)
-  }
-}
-
-fn State.shows_rightly(self, id: RunId) -> Bool { @visible.has(id) == @is_committed(id) }
 
 fn State.is_committed(self, id: RunId) -> Bool {
   @loads.read(id, load => load.is_committed) else false
@@ -178,12 +136,31 @@ pub fn State.loads_of(self, producer: Str) -> List<(RunId, Bool)> {
 
 // `visible` isn't saved, so this has to run at each start, before any client is served.
 pub fn State.restore_visible(edit self) {
-  for (id, load) in @loads.all().to_list() {
+  claim identical(@loads, old @loads) and identical(@pieces, old @pieces)
+  claim if (old self).is_valid() { @is_valid() }
+  claim if succeeds { @shows_every_commit() }
+
+  loads = @loads.all().to_list()
+  for done, (id, load) in loads {
+    invariant if (old self).is_valid() { @is_valid() }
+    invariant every (seen, its_load) in loads[..done] {
+      not its_load.is_committed or @visible.row(seen) is not none
+    }
+
     if load.is_committed { @make_visible(id, load.declaration) }
   }
 }
 
 fn State.make_visible(edit self, id: RunId, declared: Declaration) {
+  claim identical(@loads, old @loads) and identical(@pieces, old @pieces)
+  claim if fails { identical(@visible, old @visible) }
+  claim if succeeds {
+    (old @visible).row(id) is none
+      and @visible.differs_only_at(old @visible, id)
+      and @visible.row(id) is some(run)
+      and @is_saved_as(run.value, id, declared)
+  }
+
   run = runs.assemble(id, declared, (field, lead) => @pieces.get((id, field, lead)))
   @visible.insert(id, Frozen.of(run))
 }
