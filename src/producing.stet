@@ -16,6 +16,13 @@ const peak_bytes_per_value = 48
 
 pub fn respond(producer: Str, request: ProducerRequest) -> Text {
   claim before State.apply(_, author, _, _) { author == producer }
+  claim before State.apply(_, _, id, change) {
+    if change is :put(field, lead, piece) {
+      request is :put(sent_id, sent_field, sent_lead, numbers)
+        and (id, field, lead) == (sent_id, sent_field, sent_lead)
+        and arguments.piece(numbers) == piece
+    }
+  }
 
   match request {
     :begin(id, declaration) =>

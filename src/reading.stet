@@ -3,7 +3,7 @@ import server/saved_state
 import ./protocol { ReaderRequest }
 import ./readers { Reader }
 import ./replies
-import ./state { database }
+import ./state { State, database }
 
 pub fn respond(edit reader: Reader, request: ReaderRequest) -> Text {
   // Only PIN looks at the store, so nothing that a producer does can reach another reply.
@@ -37,5 +37,9 @@ pub fn respond(edit reader: Reader, request: ReaderRequest) -> Text {
 }
 
 fn pin(edit reader: Reader) -> Text {
+  claim any State.visible_runs(_) returned visible {
+    reader.lineup() is some(lineup) and is_permutation(lineup.runs, visible)
+  }
+
   replies.listing(reader.pin_runs(database.state().visible_runs(), Clock.monotonic()))
 }

@@ -28,6 +28,9 @@ pub State is store.Tables
 pub const database = saved_state.Database<State>.new()
 
 fn State.is_committed(self, id: RunId) -> Bool {
+  // The rules and the claims rely on this, so only its own claim would notice a mistake in it.
+  claim result == (@loads.row(id) is some(load) and load.is_committed)
+
   @loads.read(id, load => load.is_committed) else false
 }
 
@@ -55,6 +58,28 @@ pub fn State.apply(edit self, producer: Str, id: RunId, change: Change) {
   claim if succeeds and @loads.row(id) is some(load) { load.producer == producer }
   claim every other: RunId { other == id or @has_same_run(other, old self) }
 
+  // A piece is the last that was sent for its field and hour, for as long as its run lasts.
+  claim if succeeds and @loads.row(id) is not none {
+    every field: Name {
+      every lead: Lead {
+        @pieces.row((id, field, lead)) == match change {
+          :put(sent_field, sent_lead, piece) if (sent_field, sent_lead) == (field, lead) =>
+            some(piece)
+          else => (old @pieces).row((id, field, lead))
+        }
+      }
+    }
+  }
+
+  // Only a COMMIT commits a run, and only a DROP removes it after that.
+  claim if succeeds {
+    @is_committed(id) == match change {
+      :commit => true
+      :drop => false
+      else => (old self).is_committed(id)
+    }
+  }
+
   match change {
     :begin(declaration) => @begin(producer, id, declaration)
     :put(field, lead, piece) => @put(producer, id, field, lead, piece)
@@ -76,6 +101,16 @@ spec fn State.has_same_run(self, id: RunId, was: State) -> Bool {
 
 // Beginning a run again with the same declaration changes nothing, so a producer can retry.
 fn State.begin(edit self, producer: Str, id: RunId, declaration: Declaration) {
+  spec begun = Load { producer, declaration }
+  claim succeeds
+    == if (old @loads).row(id) is some(load) {
+      load == begun
+    } else {
+      (old @loads).size() < max_runs
+    }
+
+  claim if succeeds { @loads.row(id) == begun }
+
   if @loads.has(id) {
     if @open_declaration(producer, id) != declaration { fail Rejection.conflict }
     return
@@ -87,6 +122,14 @@ fn State.begin(edit self, producer: Str, id: RunId, declaration: Declaration) {
 
 // Replaces the piece if it has been sent before.
 fn State.put(edit self, producer: Str, id: RunId, field: Name, lead: Lead, piece: Piece) {
+  claim succeeds
+    == ((old @loads).row(id) is some(load)
+      and load.producer == producer
+      and not load.is_committed
+      and load.declaration.fields.has(field)
+      and load.declaration.leads.has(lead)
+      and piece.size == load.declaration.grid.point_count())
+
   declared = @open_declaration(producer, id)
   if not declared.fields.has(field) or not declared.leads.has(lead) { fail Rejection.undeclared }
   if piece.size != declared.grid.point_count() { fail Rejection.wrong_size }
@@ -107,6 +150,12 @@ pub fn State.missing_pieces(self, producer: Str, id: RunId) -> List<(Name, Lead)
 
 // Committing a run again changes nothing, so a producer can retry.
 fn State.commit(edit self, producer: Str, id: RunId) {
+  // Its owner is only refused for a missing piece, or for what its rain totals do.
+  claim if fails and (old @loads).row(id) is some(load) and load.producer == producer {
+    (fails :incomplete and @lacks_a_piece(id, load.declaration))
+      or (fails :rain_falls and load.declaration.fields.has(runs.rain))
+  }
+
   load = @own_load(producer, id)
   if load.is_committed { return }
   @make_visible(id, load.declaration)
@@ -121,6 +170,9 @@ fn State.abort(edit self, producer: Str, id: RunId) {
 
 // Readers who have pinned the run keep it until their pins end.
 fn State.drop(edit self, producer: Str, id: RunId) {
+  claim succeeds == ((old @loads).row(id) is some(load) and load.producer == producer)
+  claim if succeeds { @loads.row(id) is none }
+
   _ = @own_load(producer, id)
   @loads.remove(id)
   @visible.remove(id)
@@ -154,6 +206,11 @@ pub fn State.restore_visible(edit self) {
 fn State.make_visible(edit self, id: RunId, declared: Declaration) {
   claim identical(@loads, old @loads) and identical(@pieces, old @pieces)
   claim if fails { identical(@visible, old @visible) }
+  claim if fails {
+    (fails :incomplete and @lacks_a_piece(id, declared))
+      or (fails :rain_falls and declared.fields.has(runs.rain))
+  }
+
   claim if succeeds {
     (old @visible).row(id) is none
       and @visible.differs_only_at(old @visible, id)
@@ -165,4 +222,20 @@ fn State.make_visible(edit self, id: RunId, declared: Declaration) {
   @visible.insert(id, Frozen.of(run))
 }
 
-pub fn State.visible_runs(self) -> List<Frozen<Run>> { @visible.all().values() }
+spec fn State.lacks_a_piece(self, id: RunId, declared: Declaration) -> Bool {
+  any field in declared.fields {
+    any lead in declared.leads { @pieces.row((id, field, lead)) is none }
+  }
+}
+
+pub fn State.visible_runs(self) -> List<Frozen<Run>> {
+  claim if @is_valid() {
+    every run in result { @visible.row(run.id) == run }
+  }
+
+  claim every id: RunId {
+    if @visible.row(id) is some(run) { result.has(run) }
+  }
+
+  @visible.all().values()
+}
