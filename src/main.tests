@@ -443,3 +443,159 @@ test "whatever fails, a run is dropped whole or not at all" {
       or (outcome == ("OK 0", "1:{fine}+1") and drop != "OK")
   })
 }
+
+// ## Against a model
+
+type Producer = ann | bo
+
+// Each has a temperature at one point, for the hour of its issue and the next.
+table TinyRun | id: Str                | issued: Int {
+  older       | "older@2027-01-07T00Z" | 0
+  newer       | "newer@2027-01-07T01Z" | 1
+}
+
+type ZeroOrOne = Int where 0 <= it <= 1
+type Write = begin | put(lead: ZeroOrOne, value: u8) | commit | abort | drop
+type RowCount = Int where 1 <= it <= 4
+
+// `age` is 0 for the latest cursor, and 1 for the one before it.
+type Read = pin | open | fetch(age: ZeroOrOne, RowCount)
+type Action = write(Producer, TinyRun, Write) | read(Read) | power_cut
+type Actions = List<Action> where it.size <= 30
+
+data ModelRun { owner: Producer, values: Map<Int, u8> = Map(), is_committed: Bool = false }
+
+// `cursors` has the next hour of each open cursor, by its id.
+data ModelReader {
+  pinned: Map<TinyRun, ModelRun>? = none,
+  cursors: Map<Int, Int> = Map(),
+  last_id: Int = 0,
+}
+
+fn write_text(run: TinyRun, write: Write) -> Text {
+  match write {
+    :begin => "BEGIN {run.id} lat=0 lon=0 hours=0..1 fields=temp"
+    :put(lead, value) => "PUT {run.id} temp {lead} {value}"
+    :commit => "COMMIT {run.id}"
+    :abort => "ABORT {run.id}"
+    :drop => "DROP {run.id}"
+  }
+}
+
+// Returns the reply that the server should give.
+fn model_write(
+  edit runs: Map<TinyRun, ModelRun>,
+  producer: Producer,
+  name: TinyRun,
+  write: Write,
+) -> Text {
+  if write is :begin and not runs.has(name) { runs[name] = ModelRun { owner: producer } }
+  edit run = runs.get(name) else return "ERR no_run"
+  if run.owner != producer { return "ERR not_yours" }
+  if run.is_committed and write is not :commit | :drop { return "ERR committed" }
+  match write {
+    :begin => return "OK 2"
+    :put(lead, value) => run.values[lead] = value
+    :commit if run.values.size < 2 => return "ERR incomplete"
+    :commit => run.is_committed = true
+    :abort | :drop => _ = runs.swap_remove(name)
+  }
+
+  "OK"
+}
+
+fn committed_runs(runs: Map<TinyRun, ModelRun>) -> List<TinyRun> {
+  [TinyRun.newer, :older].filter(name => runs.get(name)?.is_committed == true)
+}
+
+fn model_row(pinned: Map<TinyRun, ModelRun>, hour: Int) -> Text {
+  start = "2027-01-07T0{hour}Z 0,0 temp="
+  for name in committed_runs(pinned) {
+    lead = hour - name.issued
+    if pinned[name].values.get(lead) is some(value) { return "{start}{value}:{name.id}+{lead}" }
+  }
+
+  "{start}gap:{if committed_runs(pinned).is_empty() { "no_field" } else { "no_hour" }}"
+}
+
+fn pin_reply(runs: Map<TinyRun, ModelRun>) -> Text {
+  names = committed_runs(runs)
+  "OK {names.size}{names.map(name => "\n{name.id}").join("")}"
+}
+
+// Returns the request, and the reply that the server should give.
+fn ModelReader.read(edit self, runs: Map<TinyRun, ModelRun>, read: Read) -> (Text, Text) {
+  match read {
+    :pin => {
+      @pinned = runs
+      @cursors.clear()
+      ("PIN", pin_reply(runs))
+    }
+    :open => ("POINT temp 0,0 2027-01-07T00Z..2027-01-07T03Z", @open())
+    :fetch(age, count) => {
+      id = max(@last_id - age, 1)
+      ("FETCH {id} {count}", @fetch(id, count))
+    }
+  }
+}
+
+fn ModelReader.open(edit self) -> Text {
+  if @pinned is none { return "ERR no_pin" }
+  if @cursors.size == 8 { return "ERR too_many_cursors" }
+  @last_id += 1
+  @cursors[@last_id] = 0
+  "OK {@last_id} 4"
+}
+
+fn ModelReader.fetch(edit self, id: Int, count: Int) -> Text {
+  pinned = @pinned else return "ERR no_pin"
+  first = @cursors.swap_remove(id) else return "ERR no_cursor"
+  end = min(first + count, 4)
+  if end < 4 { @cursors[id] = end }
+  rows = List.filled_by(end - first, i => model_row(pinned, first + i))
+  "OK {rows.size} {if end < 4 { "more" } else { "done" }}\n{rows.join("\n")}"
+}
+
+// Few random actions would get this far: one run is committed, another is ready to be, and the
+// reader has a cursor open.
+const opening: List<Action> = [
+  :write(:ann, :older, :begin),
+  :write(:ann, :older, :put(0, 10)),
+  :write(:ann, :older, :put(1, 11)),
+  :write(:ann, :older, :commit),
+  :write(:bo, :newer, :begin),
+  :write(:bo, :newer, :put(0, 20)),
+  :write(:bo, :newer, :put(1, 21)),
+  :read(:pin),
+  :read(:open),
+]
+
+// The reader finishes its cursor, and then reads what the producers have left.
+const closing: List<Action> = [:read(:fetch(0, 4)), :read(:pin), :read(:open), :read(:fetch(0, 4))]
+
+test "two producers and a reader get the replies that a plain model gives" (actions: Actions) {
+  with_server(() => {
+    var runs = Map<TinyRun, ModelRun>(), reader = ModelReader {}, connection = "0"
+    for step, action in opening + actions + closing {
+      match action {
+        // They all share a connection, so signing in has to replace the producer and keep the pin.
+        :write(producer, run, write) => {
+          sign_in(connection, producer.name)
+          expect send(connection, write_text(run, write))
+            == model_write(edit runs, producer, run, write)
+        }
+        :read(read) => {
+          (request, reply) = reader.read(runs, read)
+          expect send(connection, request) == reply
+        }
+        :power_cut => {
+          power_loss()
+          start([])
+          (reader, connection) = (ModelReader {}, "{step}")
+        }
+      }
+
+      expect send("onlooker of {connection}", "PIN") == pin_reply(runs)
+    }
+  })
+}
