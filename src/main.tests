@@ -423,12 +423,47 @@ test "whatever fails, what was confirmed is kept, and a run is visible whole or 
     seen = read_seven("reader")
     expect (seen == "1:{fine}+1" and missing == "OK 0")
       or (seen == "gap:no_field" and commit != "OK")
+    status = if seen == "gap:no_field" { "open" } else { "committed" }
+    expect send("ann again", "LOADS") == "OK 1\n{fine} {status}"
 
     if missing != "OK 0" { send_all("ann again", [last_piece_of_fine]) }
     send_all("ann again", ["COMMIT {fine}"])
     power_loss()
     start([])
     expect read_seven("last reader") == "1:{fine}+1"
+  })
+}
+
+test "whatever fails, a confirmed correction is the piece that readers get" {
+  with_server(() => {
+    load_most_of_fine()
+    send_all("ann", [last_piece_of_fine])
+    correction = simulate(() => send("ann", "PUT {fine} temp 1 9 9 9 9"))
+
+    power_loss()
+    start([])
+    sign_in("ann again")
+    send_all("ann again", ["COMMIT {fine}"])
+    seen = read_seven("reader")
+    expect seen == "9:{fine}+1" or (seen == "1:{fine}+1" and correction != "OK")
+  })
+}
+
+test "a fetch that races the dropping of its run gets the pinned values" {
+  with_server(() => {
+    load_fine()
+    expect send("reader", "PIN\n{open_seven}") == "OK 1\n{fine}\nOK 1 1"
+    (fetched, drop, seen) = simulate(
+      only: [],
+      () => tasks.all(
+        () => send("reader", "FETCH 1 1"),
+        () => send("ann", "DROP {fine}"),
+        () => read_seven("other reader"),
+      ),
+    )
+
+    expect fetched == fine_at_seven and drop == "OK"
+    expect seen == "1:{fine}+1" or seen == "gap:no_field"
   })
 }
 
