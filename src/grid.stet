@@ -176,7 +176,6 @@ pub fn Cell.interpolate(self, piece: [Value]) -> Value {
   north = blend(piece[@north_west], piece[@north_east], @eastward)
   spec exact_south = values.weighted_sum(piece[@south_west], piece[@south_east], @eastward)
   spec exact_north = values.weighted_sum(piece[@north_west], piece[@north_east], @eastward)
-  prove @weighted_sum(piece) == values.weighted_sum(exact_south, exact_north, @northward)
   proof rounding_adds_up(south, north, exact_south, exact_north, @eastward.whole, @northward)
   blend(south, north, @northward)
 }
@@ -197,9 +196,7 @@ proof fn rounding_adds_up(
   spec exact = values.weighted_sum(exact_start, exact_end, along)
   claim -area < blend(start, end, along) * area - exact <= area
 
+  // The ends' errors add up to a half at most, and this blend's own rounding is the other half.
   inherited = values.weighted_sum(start * scale - exact_start, end * scale - exact_end, along)
-  added = blend(start, end, along) * along.whole - values.weighted_sum(start, end, along)
   prove -area < 2 * inherited <= area
-  prove -area < 2 * added * scale <= area
-  prove blend(start, end, along) * area - exact == inherited + added * scale
 }

@@ -104,10 +104,10 @@ pub fn Reader.fetch(edit self, id: Int, max_rows: Int) -> Batch {
 
   // It gives the hours that come next, at least one of them, from the pinned runs.
   claim if succeeds and (old self).cursor(id) is some(was) and (old self).lineup() is some(lineup) {
+    hours_left = was.query.last + 1 - was.next_hour()
     result.fields == was.query.fields
-      and 1
-        <= result.rows.size
-        == min(min(max_rows, max_rows_per_fetch), was.query.last + 1 - was.next_hour())
+      and result.rows.size >= 1
+      and result.rows.size == min(min(max_rows, max_rows_per_fetch), hours_left)
       and every i, row in result.rows {
         row.hour == was.next_hour() + i and answers(row, was.query, lineup)
       }

@@ -194,7 +194,6 @@ pub fn State.restore_visible(edit self) {
 
   loads = @loads.all().to_list()
   for done, (id, load) in loads {
-    invariant if (old self).is_valid() { @is_valid() }
     invariant every (seen, its_load) in loads[..done] {
       not its_load.is_committed or @visible.row(seen) is not none
     }

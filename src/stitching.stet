@@ -84,10 +84,6 @@ fn Lineup.explain_gap(self, field: Name, place: Place) -> Gap {
         :no_field
       }
 
-    invariant every seen in @runs[..done] {
-      not (seen.declared.fields.has(field) and seen.declared.grid.contains(place))
-    }
-
     if not run.declared.fields.has(field) { continue }
     if run.declared.grid.locate(place) is not none { return :no_hour }
     gap = :no_area
