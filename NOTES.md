@@ -16,6 +16,7 @@ SPEC.md is a brief. These are the guesses that the owner would most want to chec
 5. Once I've pinned the runs, nothing that a producer does changes my answers.
 6. A piece or a commit that was confirmed survives a crash.
 7. Nobody else can change or drop my run, and not even I can change it once it's committed.
+8. My run holds just the pieces that I last sent for it, each under its own field and hour, and none from an earlier run of that name.
 
 ## Other rules
 - A run gives no rain for its first declared hour, since it has no total from the hour before. That hour's rain comes from another run, or is a gap.

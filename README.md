@@ -89,14 +89,28 @@ The server holds up to 500 runs, each with up to 32 fields, 512 hours (none past
 
 ## What's proved
 
-- Any run that a timeline is built from has a value for every declared field, hour and grid point, and its rain totals never fall.
-- Each value, rain included, is worked out from the one run that it names, and no preferred run covers that field, place and hour. There's a gap exactly when no pinned run does.
-- An hour's rain is never negative.
-- A cursor gives each requested hour once and in order, with a value or a gap for each field, whatever the sizes of the fetches.
-- Interpolating within a grid cell never gives more than its highest corner or less than its lowest.
+**Loading**
+- A saved piece is the last one that was accepted for its run, field and hour, and is removed with its run.
+- Readers are only shown committed runs, and a run is shown from its commit until it's dropped. It has a value for every declared field, hour and grid point, each piece is the saved one, and its rain totals never fall.
+- A committed run never changes. No producer can change or remove any part of another's run, and a connection writes only as the owner of a token that it has sent.
+- The store's own checks accept every `BEGIN`, `PUT` and `DROP` that's valid. They refuse an owner's `COMMIT` only if a piece is missing, or for its rain. Memory or the disk can still refuse any of them.
 
-The proofs are about the rows before they're written as text, and they take the store's library on trust.
+**Values**
+- Each value is worked out from the one run that it names, and no preferred run covers that field, place and hour. There's a gap exactly when no pinned run does, and its reason is the true one.
+- A run's value at a place comes from the grid points around it, across a global grid's seam too. It's within 0.001 of exact bilinear interpolation, and is never above its highest corner or below its lowest.
+- Between a run's hours, a value is the nearest thousandth to the line between the two hours that it names, and those are neighbors.
+- An hour's rain is an even share of the rise in that run's total, at the row's place, between the two neighboring hours that it names. It's never negative, and at one place a step's shares add up to exactly that rise.
+- On a route, a row's place has covered the same share of its leg as the time has, to a millionth of a degree.
 
-**Checked at run time,** on every write: a committed run never changes, and a run is visible exactly while it's committed.
+**Reading**
+- `FETCH` gives each requested hour once and in order, with a value or a gap for each field, whatever the sizes of the fetches. It says `done` exactly at the last hour. A fetch that's rejected loses no hours, and no fetch moves another cursor.
+- `PIN` takes just the visible runs. No other request of a reader's looks at the store, and nothing but another `PIN` changes the runs that a connection's rows come from.
 
-**Only tested:** that the right grid points and hours are used and the numbers come out right (against a model in exact fractions), positions along a route, the reason given for a gap, parsing and the text of replies, sign-in and ownership, that a pin's answers don't change, and that confirmed writes survive crashes, power cuts and a full disk.
+**Where the proofs stop.** They begin with a parsed request, and end with the rows before they're written as text. They cover one request at a time, and not the loop that reads a connection's lines and sends the replies. They say nothing of a request that panics or is stopped. They take the libraries on trust, including the store and the check of a token. After a restart, the step that shows the committed runs again is proved, but it's only tested that the server takes it.
+
+**Also checked at run time,** on every write, which is refused if it breaks one: a committed run never changes, a run is visible exactly while it's committed, a piece lasts no longer than its run, and a run keeps its producer and its declaration.
+
+**Only tested:**
+- Parsing, including the order of a piece's values and which hours a request asks for, and the text of replies. These are compared from end to end with a model in exact fractions (test/model.py), and with a model of two producers and a reader (src/main.tests).
+- That confirmed writes survive crashes, power cuts and a full disk, and what happens when requests race.
+- `MISSING` and `LOADS`, that an open run's `ABORT` is accepted, that a pin lasts its 15 minutes, and the limits on lines and memory.
