@@ -1,6 +1,7 @@
 #!/usr/bin/env python3
-"""Fills the server's memory with pieces, kills it, and starts it again with the same limit."""
+"""Fills the server's memory with pieces of many sizes, and restarts it with the same limit."""
 import itertools
+import random
 import shutil
 
 from support.server import Client, start
@@ -12,25 +13,30 @@ def name_of(number):
     return f"m{number}@2027-01-07T00Z"
 
 
-def load(producer, number, point_count):
-    """Sends a run of about a million values and commits it. Returns false if it has no room."""
-    run, numbers = name_of(number), f"{number} " * point_count
-    leads = range(min(1_000_000 // point_count + 1, 512))
+def fill(producer, point_count):
+    """Commits runs of about a million values until one has no room. Returns how many runs, and
+    how many values, were accepted."""
+    leads = range(1_000_000 // point_count + 1)
     grid = f"lat=0..{(point_count - 1) / 1e6:.6f}/0.000001 lon=0"
-    producer.ask(f"BEGIN {run} {grid} hours=0..{leads[-1]} fields=f{number}")
-    for lead in leads:
-        reply = producer.reply_to(f"PUT {run} f{number} {lead} {numbers}")
-        if reply != ["OK"]:
-            assert reply == ["ERR", "full"], reply
-            return False
-    producer.ask(f"COMMIT {run}")
-    return True
+    for number in itertools.count():
+        run, numbers = name_of(number), f"{number} " * point_count
+        producer.ask(f"BEGIN {run} {grid} hours=0..{leads[-1]} fields=f{number}")
+        for lead in leads:
+            reply = producer.reply_to(f"PUT {run} f{number} {lead} {numbers}")
+            if reply != ["OK"]:
+                assert reply == ["ERR", "full"], reply
+                return number, (number * len(leads) + lead) * point_count
+        producer.ask(f"COMMIT {run}")
 
 
 def check_restart(point_count):
+    print(f"pieces of {point_count} values", flush=True)
     server = start(STET_MEMORY=str(LIMIT))
-    producer = Client(is_producer=True)
-    run_count = next(number for number in itertools.count() if not load(producer, number, point_count))
+    run_count, value_count = fill(Client(is_producer=True), point_count)
+
+    # Runs get 70% of the limit, less the room to read one more piece.
+    bytes_per_value = (0.7 * LIMIT - 48 * point_count) / value_count
+    assert bytes_per_value < 5.5, bytes_per_value
     server.kill()
     server.wait()
 
@@ -40,9 +46,18 @@ def check_restart(point_count):
     for number in range(run_count):
         rows = reader.fetch_all(f"POINT f{number} 0,0 2027-01-07T00Z", 1)
         assert rows == [f"2027-01-07T00Z 0,0 f{number}={number}:{name_of(number)}+0"], rows
+
+    # The runs take no more room than they did, so dropping a few makes room for another piece.
+    producer = Client(is_producer=True)
+    for number in range(3):
+        producer.ask(f"DROP {name_of(number)}")
+    producer.ask(f"PUT {name_of(run_count)} f{run_count} 0 {'0 ' * point_count}")
     server.kill()
     server.wait()
     shutil.rmtree("data")
 
 
-check_restart(70_000)
+# A list that grows by doubling wastes the most just past a power of two.
+rng = random.Random(2027)
+for size in [70_000, 2**12 + 1, 2**19 + 1] + [int(2 ** rng.uniform(12, 19.5)) for _ in range(5)]:
+    check_restart(size)
