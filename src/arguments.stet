@@ -69,7 +69,7 @@ pub fn piece(text: Str) -> Piece? {
     all.push(try values.parse(word))
   }
 
-  Frozen.of(all)
+  Piece(all)
 }
 
 // Such as 51.5,-0.1.

@@ -4,7 +4,7 @@ import ./grid { Place }
 import ./hours { Lead }
 import ./protocol
 import ./runs { Run }
-import ./values { Value }
+import ./values { Piece, Value }
 
 // Makes the run that `BEGIN {declaration}` would. `value` is given a field, a lead and a position
 // in the piece.
@@ -12,9 +12,7 @@ pub fn run_of(declaration: Str, value: pure fn(Name, Lead, Int) -> Int) -> Froze
   :produce(:begin(id, declared)) =
     protocol.parse("BEGIN {declaration}") else panic("that's a BEGIN")
   Frozen.of(runs.assemble(id, declared, (field, lead) => {
-    Frozen.of(
-      List.filled_by(declared.grid.point_count(), point => Value(value(field, lead, point)))
-    )
+    Piece(List.filled_by(declared.grid.point_count(), point => Value(value(field, lead, point))))
   }))
 }
 

@@ -27,12 +27,12 @@ pub spec fn Run.piece(self, field: Name, lead: Int) -> Piece? {
 
 pub spec fn is_whole(series: [Piece], declared: Declaration) -> Bool {
   series.size == declared.leads.size
-    and every piece in series { piece.size == declared.grid.point_count() }
+    and every piece in series { piece.values.size == declared.grid.point_count() }
 }
 
 pub spec fn never_falls(totals: [Piece], point_count: Int) -> Bool {
   every step in 1..totals.size {
-    every point in 0..point_count { totals[step - 1][point] <= totals[step][point] }
+    every point in 0..point_count { totals[step - 1].values[point] <= totals[step].values[point] }
   }
 }
 
@@ -92,7 +92,7 @@ spec fn was_found(
 }
 
 spec fn is_running_total(totals: [Piece], point_count: Int) -> Bool {
-  totals[0].all(total => total >= 0) and never_falls(totals, point_count)
+  totals[0].values.all(total => total >= 0) and never_falls(totals, point_count)
 }
 
 fn gather(
@@ -111,7 +111,10 @@ fn gather(
   var series = List<Piece>()
   for lead in declared.leads {
     piece = find_piece(field, lead) else fail Rejection.incomplete
-    if piece.size != declared.grid.point_count() { panic("a saved piece doesn't fit its grid") }
+    if piece.values.size != declared.grid.point_count() {
+      panic("a saved piece doesn't fit its grid")
+    }
+
     series.push(piece)
   }
 
@@ -120,10 +123,10 @@ fn gather(
 
 // Totals start from zero, so a marker such as -9999 for "unknown" doesn't pass as one.
 fn are_running_totals(totals: [Piece], point_count: Int) -> Bool {
-  proved require every piece in totals { piece.size == point_count }
+  proved require every piece in totals { piece.values.size == point_count }
   claim result == is_running_total(totals, point_count)
 
-  totals[0].all(total => total >= 0) and every step in 1..totals.size {
-    every point in 0..point_count { totals[step - 1][point] <= totals[step][point] }
+  totals[0].values.all(total => total >= 0) and every step in 1..totals.size {
+    every point in 0..point_count { totals[step - 1].values[point] <= totals[step].values[point] }
   }
 }

@@ -6,12 +6,12 @@ fn assemble_point(temp: [values.Value], totals: [values.Value]) -> Run {
   grid = arguments.grid_of("50", "0") else panic("that's a grid")
   assemble(id, Declaration { grid, leads: [0, 1, 2], fields: ["temp", "rain"] }, (field, lead) => {
     value = try (if field == "rain" { totals } else { temp }).get(lead)
-    Frozen.of([value])
+    Piece([value])
   })
 }
 
 test "a run needs every hour of every field" {
-  expect assemble_point([3, 2, 1], [0, 0, 5]).pieces[1][2][0] == 5
+  expect assemble_point([3, 2, 1], [0, 0, 5]).pieces[1][2].values[0] == 5
   expect assemble_point([3, 2], [0, 0, 5]) fails :incomplete
   expect assemble_point([3, 2, 1], [0, 0]) fails :incomplete
 }

@@ -24,7 +24,7 @@ pub spec fn covers(run: Run, field: Name, place: Place, hour: Hour) -> Bool {
 pub spec fn declared_value(run: Run, field: Name, place: Place, lead: Int) -> Value? {
   cell = try run.declared.grid.locate(place)
   piece = try run.piece(field, lead)
-  if cell.fits(piece.size) { cell.interpolate(piece) } else { none }
+  if cell.fits(piece.values.size) { cell.interpolate(piece.values) } else { none }
 }
 
 // Whether these are declared leads, with no other between them.
@@ -89,21 +89,25 @@ pub fn sample(run: Run, field: Name, place: Place, hour: Hour) -> Sample? {
   step = leads.partition_point(each => each < lead)
   prove run.piece(field, leads[step]) == series[step]
   if field != rain and leads[step] == lead {
-    return Sample { amount: cell.interpolate(series[step]), first_lead: lead, last_lead: lead }
+    return Sample {
+      amount: cell.interpolate(series[step].values),
+      first_lead: lead,
+      last_lead: lead,
+    }
   }
 
   if step == 0 { return none }
   prove run.piece(field, leads[step - 1]) == series[step - 1]
   first_lead = leads[step - 1]
   last_lead = leads[step]
-  start = cell.interpolate(series[step - 1])
-  end = cell.interpolate(series[step])
+  start = cell.interpolate(series[step - 1].values)
+  end = cell.interpolate(series[step].values)
   along = Fraction { part: lead - first_lead, whole: last_lead - first_lead }
   prove is_step(run, first_lead, last_lead)
   prove declared_value(run, field, place, first_lead) == start
   prove declared_value(run, field, place, last_lead) == end
   proof if field == rain {
-    larger_piece_gives_more(cell, series[step - 1], series[step])
+    larger_piece_gives_more(cell, series[step - 1].values, series[step].values)
   }
 
   amount = if field == rain {

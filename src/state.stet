@@ -128,11 +128,11 @@ fn State.put(edit self, producer: Str, id: RunId, field: Name, lead: Lead, piece
       and not load.is_committed
       and load.declaration.fields.has(field)
       and load.declaration.leads.has(lead)
-      and piece.size == load.declaration.grid.point_count())
+      and piece.values.size == load.declaration.grid.point_count())
 
   declared = @open_declaration(producer, id)
   if not declared.fields.has(field) or not declared.leads.has(lead) { fail Rejection.undeclared }
-  if piece.size != declared.grid.point_count() { fail Rejection.wrong_size }
+  if piece.values.size != declared.grid.point_count() { fail Rejection.wrong_size }
   @pieces.put((id, field, lead), piece)
 }
 

@@ -18,7 +18,7 @@ fn two_runs() -> State {
   var state = State {}
   for model in ["done", "done_not"] {
     state.begin("ann", id_of(model), one_point())
-    state.put("ann", id_of(model), "temp", 0, Frozen.of([1]))
+    state.put("ann", id_of(model), "temp", 0, Piece([1]))
   }
 
   state.commit("ann", id_of("done"))
@@ -41,8 +41,8 @@ fn is_allowed(make_edit: fn(edit State) fails Rejection) -> Bool {
 test "the rules refuse any change to a committed run, other than dropping it" {
   done = id_of("done")
   expect is_allowed(state => state.drop("ann", done))
-  expect is_allowed(state => state.pieces.put((id_of("done_not"), "temp", 0), Frozen.of([2])))
-  expect not is_allowed(state => state.pieces.put((done, "temp", 0), Frozen.of([2])))
+  expect is_allowed(state => state.pieces.put((id_of("done_not"), "temp", 0), Piece([2])))
+  expect not is_allowed(state => state.pieces.put((done, "temp", 0), Piece([2])))
   expect not is_allowed(state => state.pieces.remove((done, "temp", 0)))
   expect not is_allowed(state => {
     _ = state.loads.update(done, load => { load.producer = "bo" })
@@ -73,7 +73,7 @@ test "the rules refuse to leave a piece that a later run could inherit" {
   open = id_of("done_not")
   expect is_allowed(state => state.abort("ann", open))
   expect not is_allowed(state => state.loads.remove(open))
-  expect not is_allowed(state => state.pieces.put((id_of("later"), "temp", 0), Frozen.of([2])))
+  expect not is_allowed(state => state.pieces.put((id_of("later"), "temp", 0), Piece([2])))
 }
 
 test "the rules refuse to give an open run another producer or declaration" {

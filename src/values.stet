@@ -7,7 +7,24 @@ pub type Value = i32 where -1_000_000_000 <= it <= 1_000_000_000
 
 // One field at one hour, over a whole grid. Rows go from south to north, and each from west to
 // east.
-pub type Piece = Frozen<List<Value>>
+pub type Piece { pub readonly values: Frozen<List<Value>> }
+
+// A list that has grown may hold twice the memory that it needs, and pieces are nearly all that the
+// server keeps.
+pub fn Piece.new(take values: List<Value>) -> Piece {
+  claim result.values.value == values
+
+  var fitted = values
+  fitted.shrink_to_fit()
+  Piece { values: Frozen.of(fitted) }
+}
+
+// The store reads a piece through `new` too, so runs take no more memory after a restart.
+pub Piece is StandIn {
+  fn stand_in(self) -> Frozen<List<Value>> { @values }
+
+  fn from_stand_in(take saved: Frozen<List<Value>>) -> Piece? { Piece(saved.into_owned()) }
+}
 
 pub fn parse(text: Str) -> Value? { Value.of((try Thousandths.read(text)).units) }
 
