@@ -139,6 +139,16 @@ test "pieces come in any order, and a producer can carry on after a power failur
   })
 }
 
+test "a saved write is confirmed without waiting for the requests behind it" {
+  with_server(() => {
+    sign_in("ann")
+    set_disk_fault(:slow(4s))
+    pieces = List.filled_by(3, lead => "PUT {fine} temp {lead} 1 2 3 4")
+    expect send("ann", "{begin_fine}\n{pieces.join("\n")}") == "OK 6"
+    set_disk_fault(:ok)
+  })
+}
+
 test "a piece has to fit the declaration" {
   with_server(() => {
     sign_in("ann")
