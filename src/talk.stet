@@ -45,6 +45,7 @@ pub fn handle_connection(edit connection: listener.Connection, tokens: config.To
     }
 
     connection.send("{reply}\n")
+    connection.flush()  // The next request may have arrived already, and may wait for the disk.
   }
 }
 
