@@ -1,6 +1,6 @@
 // Reads the words of a request. Each function returns none if its text is malformed or out of
 // range.
-import ./declaration { Fields, Leads, Name, RunId, max_leads }
+import ./declaration { Fields, Leads, Name, RunId, max_fields, max_leads }
 import ./grid {
   Axis, Degrees, Grid, Latitude, Longitude, Place, Spacing, max_points, normal_longitude,
 }
@@ -17,7 +17,10 @@ pub fn run_id(text: Str) -> RunId? {
 // Such as temp,rain.
 pub fn fields(text: Str) -> Fields? {
   var names = List<Name>()
-  for name in text.split(',') { names.push(try Name.of(name)) }
+  for name in text.split(',') {
+    if names.size == max_fields { return none }
+    names.push(try Name.of(name))
+  }
 
   Fields.of(names)
 }
@@ -79,9 +82,9 @@ pub fn place(text: Str) -> Place? {
 }
 
 // Each word is a waypoint, such as 51.5,-0.1@2027-01-07T06:30Z.
-pub fn route(words: [Str]) -> Route? {
+pub fn route(text: Str) -> Route? {
   var waypoints = List<Waypoint>()
-  for word in words {
+  for word in text.words() {
     (position, time) = word.cut('@')
     waypoints.push(Waypoint { place: try place(position), time: try hours.parse_minute(try time) })
   }

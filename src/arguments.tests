@@ -5,6 +5,8 @@ test "a run is named by its model and the hour of its issue" {
 
 test "fields are distinct names" {
   expect fields("temp,rain") is some(names) and names == ["temp", "rain"]
+  expect fields(List.filled_by(32, i => "f{i}").join(","))?.size == 32
+  expect fields(List.filled_by(33, i => "f{i}").join(",")) is none
   expect fields(each("", "temp,", "temp,rain,temp", "a=b", "x".repeat(33))) is none
 }
 
@@ -36,8 +38,8 @@ test "a period doesn't end before it starts" {
 
 test "each waypoint is later than the one before" {
   start = "0,0@1970-01-01T01Z"
-  expect route([start, "1,1@1970-01-01T01:01Z"])?.size == 2
-  expect route([]) is none
-  expect route([start, each("1,1@1970-01-01T01:00Z", "1,1@1970-01-01T00:59Z", "1,1")]) is none
-  expect route([start, "1,1@9999-12-31T23:01Z"]) is none
+  expect route("{start} 1,1@1970-01-01T01:01Z")?.size == 2
+  expect route("") is none
+  expect route("{start} {each("1,1@1970-01-01T01:00Z", "1,1@1970-01-01T00:59Z", "1,1")}") is none
+  expect route("{start} 1,1@9999-12-31T23:01Z") is none
 }

@@ -49,7 +49,7 @@ pub fn parse(line: [u8]) -> Request {
 
 fn parse_begin(text: Str) -> ProducerRequest {
   [run, latitudes, longitudes, leads, fields] =
-    text.words().list() else fail Rejection.bad_arguments
+    split_words(text, 5) else fail Rejection.bad_arguments
   :begin(run_id(run), Declaration {
     grid: arguments.grid_of(labeled("lat=", latitudes), labeled("lon=", longitudes))
       else fail Rejection.bad_grid,
@@ -72,7 +72,7 @@ fn parse_put(text: Str) -> ProducerRequest {
 }
 
 fn parse_point(text: Str) -> Query {
-  [fields, place, period] = text.words().list() else fail Rejection.bad_arguments
+  [fields, place, period] = split_words(text, 3) else fail Rejection.bad_arguments
   (first, last) = arguments.period(period) else fail Rejection.bad_hours
   Query {
     fields: arguments.fields(fields) else fail Rejection.bad_fields,
@@ -84,15 +84,18 @@ fn parse_point(text: Str) -> Query {
 
 fn parse_route(text: Str) -> Query {
   (fields, waypoints) = first_word(text)
-  route = arguments.route(waypoints.words().list()) else fail Rejection.bad_route
+  route = arguments.route(waypoints) else fail Rejection.bad_route
   (first, last) = routes.period(route)
   Query { fields: arguments.fields(fields) else fail Rejection.bad_fields, route, first, last }
 }
 
 fn parse_fetch(text: Str) -> ReaderRequest {
-  [cursor, max_rows] = text.words().list() else fail Rejection.bad_arguments
+  [cursor, max_rows] = split_words(text, 2) else fail Rejection.bad_arguments
   :fetch(positive(cursor), positive(max_rows))
 }
+
+// Stops one past `count`, since a list of all of a long line's words may not fit in memory.
+fn split_words(text: Str, count: Positive) -> List<Str> { text.words_n(count + 1) }
 
 // Returns the first word, and what follows it.
 fn first_word(text: Str) -> (Str, Str) {
@@ -106,7 +109,7 @@ fn without_arguments(text: Str, take request: Request) -> Request {
 }
 
 fn only_word(text: Str) -> Str {
-  [word] = text.words().list() else fail Rejection.bad_arguments
+  [word] = split_words(text, 1) else fail Rejection.bad_arguments
   word
 }
 

@@ -2,8 +2,7 @@ import ./arguments
 
 // Returns the place at each hour of the route's period. Times are on 1 January 1970.
 fn places(waypoints: Str) -> List<Text> {
-  route =
-    arguments.route(waypoints.replace("@", "@1970-01-01T").words().list()) else panic("a bad route")
+  route = arguments.route(waypoints.replace("@", "@1970-01-01T")) else panic("a bad route")
   (first, last) = period(route)
   List.filled_by(last + 1 - first, i => place_at(route, first + i).text())
 }
@@ -32,7 +31,6 @@ test "a leg stays between its ends' latitudes" (a: Waypoint, b: Waypoint, hour: 
 }
 
 test "the longest leg doesn't overflow" {
-  route =
-    arguments.route(["-90,0@1970-01-01T00Z", "90,180@9999-12-31T23Z"]) else panic("a bad route")
+  route = arguments.route("-90,0@1970-01-01T00Z 90,180@9999-12-31T23Z") else panic("a bad route")
   expect place_at(route, 70_389_526).text() == "89.999997,-179.999997"
 }
