@@ -2,6 +2,7 @@
 import cores
 import server/config
 import server/rules
+import server/saved_state
 import ./arguments
 import ./declaration { RunId }
 import ./grid { max_points }
@@ -16,12 +17,23 @@ const peak_bytes_per_value = 48
 
 pub fn respond(producer: Str, request: ProducerRequest) -> Text {
   claim before State.apply(_, author, _, _) { author == producer }
+
+  // The only change that's made is the one that was asked for.
   claim before State.apply(_, _, id, change) {
-    if change is :put(field, lead, piece) {
-      request is :put(sent_id, sent_field, sent_lead, numbers)
+    match change {
+      :begin(declaration) => request is :begin(run, sent) and (run, sent) == (id, declaration)
+      :put(field, lead, piece) => request is :put(sent_id, sent_field, sent_lead, numbers)
         and (id, field, lead) == (sent_id, sent_field, sent_lead)
         and arguments.piece(numbers) == piece
+      :commit => request is :commit(run) and run == id
+      :abort => request is :abort(run) and run == id
+      :drop => request is :drop(run) and run == id
     }
+  }
+
+  // A write is never confirmed unless it was applied, and the store has said that it's saved.
+  claim if succeeds and request is not :list_missing(_) | :list_loads {
+    State.apply returned _ and saved_state.Database.change returned _
   }
 
   match request {
@@ -45,6 +57,8 @@ pub fn respond(producer: Str, request: ProducerRequest) -> Text {
 
 // Without the check, a piece that nearly fits would end the connection with no reply.
 fn read_piece(numbers: Str) -> Piece {
+  claim if succeeds { arguments.piece(numbers) == result }
+
   most_values = min(numbers.size.ceil_div(2), max_points)
   if not config.has_memory_for_growth(most_values * peak_bytes_per_value) { fail Rejection.full }
 
