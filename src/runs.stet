@@ -91,7 +91,7 @@ spec fn was_found(
     and every step, lead in declared.leads { find_piece(field, lead) == series[step] }
 }
 
-spec fn is_running_total(totals: [Piece], point_count: Int) -> Bool {
+pub spec fn is_running_total(totals: [Piece], point_count: Int) -> Bool {
   totals[0].values.all(total => total >= 0) and never_falls(totals, point_count)
 }
 

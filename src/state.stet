@@ -80,12 +80,41 @@ pub fn State.apply(edit self, producer: Str, id: RunId, change: Change) {
     }
   }
 
+  // A run is as it was declared, and is gone after an ABORT or a DROP.
+  claim if succeeds and change is :begin(declaration) {
+    @loads.row(id) == Load { producer, declaration }
+  }
+
+  claim if succeeds { (@loads.row(id) is none) == (change is :abort | :drop) }
+
+  // A change is accepted exactly when it's valid. An owner's COMMIT is only refused for a reason
+  // that's true.
+  claim change is :commit or succeeds == (old self).allows(producer, id, change)
+  claim if fails and change is :commit and (old @loads).row(id) is some(load) {
+    load.producer != producer
+      or (fails :incomplete and @lacks_a_piece(id, load.declaration))
+      or (fails :rain_falls and @has_falling_rain(id, load.declaration))
+  }
+
   match change {
     :begin(declaration) => @begin(producer, id, declaration)
     :put(field, lead, piece) => @put(producer, id, field, lead, piece)
     :commit => @commit(producer, id)
     :abort => @abort(producer, id)
     :drop => @drop(producer, id)
+  }
+}
+
+spec fn State.allows(self, producer: Str, id: RunId, change: Change) -> Bool {
+  load = @loads.row(id) else return change is :begin(_) and @loads.size() < max_runs
+  load.producer == producer and match change {
+    :begin(declaration) => not load.is_committed and load.declaration == declaration
+    :put(field, lead, piece) => not load.is_committed
+      and load.declaration.fields.has(field)
+      and load.declaration.leads.has(lead)
+      and piece.values.size == load.declaration.grid.point_count()
+    :abort => not load.is_committed
+    :commit | :drop => true
   }
 }
 
@@ -101,16 +130,6 @@ spec fn State.has_same_run(self, id: RunId, was: State) -> Bool {
 
 // Beginning a run again with the same declaration changes nothing, so a producer can retry.
 fn State.begin(edit self, producer: Str, id: RunId, declaration: Declaration) {
-  spec begun = Load { producer, declaration }
-  claim succeeds
-    == if (old @loads).row(id) is some(load) {
-      load == begun
-    } else {
-      (old @loads).size() < max_runs
-    }
-
-  claim if succeeds { @loads.row(id) == begun }
-
   if @loads.has(id) {
     if @open_declaration(producer, id) != declaration { fail Rejection.conflict }
     return
@@ -122,14 +141,6 @@ fn State.begin(edit self, producer: Str, id: RunId, declaration: Declaration) {
 
 // Replaces the piece if it has been sent before.
 fn State.put(edit self, producer: Str, id: RunId, field: Name, lead: Lead, piece: Piece) {
-  claim succeeds
-    == ((old @loads).row(id) is some(load)
-      and load.producer == producer
-      and not load.is_committed
-      and load.declaration.fields.has(field)
-      and load.declaration.leads.has(lead)
-      and piece.values.size == load.declaration.grid.point_count())
-
   declared = @open_declaration(producer, id)
   if not declared.fields.has(field) or not declared.leads.has(lead) { fail Rejection.undeclared }
   if piece.values.size != declared.grid.point_count() { fail Rejection.wrong_size }
@@ -150,12 +161,6 @@ pub fn State.missing_pieces(self, producer: Str, id: RunId) -> List<(Name, Lead)
 
 // Committing a run again changes nothing, so a producer can retry.
 fn State.commit(edit self, producer: Str, id: RunId) {
-  // Its owner is only refused for a missing piece, or for what its rain totals do.
-  claim if fails and (old @loads).row(id) is some(load) and load.producer == producer {
-    (fails :incomplete and @lacks_a_piece(id, load.declaration))
-      or (fails :rain_falls and load.declaration.fields.has(runs.rain))
-  }
-
   load = @own_load(producer, id)
   if load.is_committed { return }
   @make_visible(id, load.declaration)
@@ -170,9 +175,6 @@ fn State.abort(edit self, producer: Str, id: RunId) {
 
 // Readers who have pinned the run keep it until their pins end.
 fn State.drop(edit self, producer: Str, id: RunId) {
-  claim succeeds == ((old @loads).row(id) is some(load) and load.producer == producer)
-  claim if succeeds { @loads.row(id) is none }
-
   _ = @own_load(producer, id)
   @loads.remove(id)
   @visible.remove(id)
@@ -207,7 +209,7 @@ fn State.make_visible(edit self, id: RunId, declared: Declaration) {
   claim if fails { identical(@visible, old @visible) }
   claim if fails {
     (fails :incomplete and @lacks_a_piece(id, declared))
-      or (fails :rain_falls and declared.fields.has(runs.rain))
+      or (fails :rain_falls and @has_falling_rain(id, declared))
   }
 
   claim if succeeds {
@@ -224,6 +226,14 @@ fn State.make_visible(edit self, id: RunId, declared: Declaration) {
 spec fn State.lacks_a_piece(self, id: RunId, declared: Declaration) -> Bool {
   any field in declared.fields {
     any lead in declared.leads { @pieces.row((id, field, lead)) is none }
+  }
+}
+
+spec fn State.has_falling_rain(self, id: RunId, declared: Declaration) -> Bool {
+  declared.fields.has(runs.rain) and any totals: List<Piece> {
+    totals.size == declared.leads.size
+      and every step, lead in declared.leads { @pieces.row((id, runs.rain, lead)) == totals[step] }
+      and not runs.is_running_total(totals, declared.grid.point_count())
   }
 }
 
