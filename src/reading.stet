@@ -10,6 +10,15 @@ pub fn respond(edit reader: Reader, request: ReaderRequest) -> Text {
   claim never uses saved_state.Store except [pin]
   claim request is :pin or (pin never called and reader.keeps_runs_of(old reader))
 
+  // A cursor is opened for just the fields, places and hours that were asked for.
+  claim if succeeds and request is :open(query) {
+    any Reader.open(_, _) returned opened {
+      reader.cursor(opened.id) is some(cursor) and cursor.query == query and cursor.fetched == 0
+    }
+  }
+
+  claim before Reader.close(_, id) { request is :close(asked) and id == asked }
+
   // Only FETCH takes rows from a cursor. It does so once, and replies with all of them.
   claim Reader.fetch.calls.size == if request is :fetch(_, _) { 1 } else { 0 }
   claim before Reader.fetch(_, id, max_rows) {

@@ -53,6 +53,15 @@ fn Session.respond(edit self, socket: net.Conn, tokens: config.Tokens, line: [u8
   // Not even a producer's request on the same connection changes what's pinned.
   claim @reader.keeps_runs_of(old @reader) or protocol.parse returned :consult(:pin)
 
+  // What's carried out is the request on this line.
+  claim before producing.respond(_, request) {
+    any protocol.parse(text) returned :produce(parsed) { text == line and parsed == request }
+  }
+
+  claim before reading.respond(_, request) {
+    any protocol.parse(text) returned :consult(parsed) { text == line and parsed == request }
+  }
+
   // A connection acts as the owner of a token that it has sent, and as nobody else.
   claim before producing.respond(producer, _) { old @producer == producer }
   claim @producer == old @producer
