@@ -55,6 +55,16 @@ def check_longest_route():
     assert len(rows) == 3300 and rows[511].endswith("=511:long@2027-01-07T00Z+511"), rows[511]
 
 
+def check_crowd():
+    """A client that there's no room for is told so, and those that have a place are still served."""
+    crowd = []
+    while (reply := (client := Client()).reply_to("UNPIN")) == ["OK"]:
+        crowd.append(client)
+    assert reply == ["ERR", "busy"] and len(crowd) >= 100, (reply, len(crowd))
+    for client in crowd:
+        client.ask("UNPIN")
+
+
 def main():
     server = start(STET_MEMORY="512M")
     producer = Client(is_producer=True)
@@ -76,6 +86,7 @@ def main():
     with ThreadPoolExecutor(50) as pool:
         list(pool.map(check_big_run, range(200)))
     Client(is_producer=True).ask("DROP long@2027-01-07T00Z")
+    check_crowd()
 
     server.terminate()
     assert server.wait(30) == 0, "the server didn't stop cleanly"
