@@ -421,11 +421,18 @@ test "the server starts and serves its runs while the disk is full" {
   })
 }
 
+// A write whose connection broke may still be on its way to the disk, and could land between two
+// looks at the run.
+fn wait_unless_confirmed(reply: Str) {
+  if reply != "OK" { wait(10s) }
+}
+
 // This runs many times, with a crash, a power loss, a full disk or a failed sync at each write.
 test "whatever fails, what was confirmed is kept, and a run is visible whole or not at all" {
   with_server(() => {
     load_most_of_fine()
     (put, commit) = simulate(() => (send("ann", last_piece_of_fine), send("ann", "COMMIT {fine}")))
+    wait_unless_confirmed(commit)
 
     sign_in("ann again")
     missing = send("ann again", "MISSING {fine}")
@@ -481,6 +488,7 @@ test "whatever fails, a run is dropped whole or not at all" {
   with_server(() => {
     load_fine()
     drop = simulate(() => send("ann", "DROP {fine}"))
+    wait_unless_confirmed(drop)
 
     sign_in("ann again")
     outcome = (send("ann again", "MISSING {fine}"), read_seven("reader"))
