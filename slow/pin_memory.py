@@ -1,0 +1,64 @@
+#!/usr/bin/env python3
+"""Checks that a dropped run's memory is free once its pins are 15 minutes old.
+
+It takes 16 minutes: PROGRAM=$PWD/tmp/main PORT=9000 slow/pin_memory.py
+"""
+import os
+import pathlib
+import socket
+import sys
+import tempfile
+import time
+
+sys.path.append(str(pathlib.Path(__file__).resolve().parent.parent / "test"))
+from support.server import ADDRESS, Client, start
+
+FIELDS = ",".join(f"{'f' * 30}{i:02}" for i in range(32))
+PIN_LIFETIME = 15 * 60
+
+
+def load(producer, model):
+    """Commits a run of 50 MB, and the server has room for only one. Returns whether it fit."""
+    run = f"{model}@2027-01-07T00Z"
+    producer.ask(f"BEGIN {run} lat=0..6.4/0.1 lon=0..99.9/0.1 hours=0..199 fields=temp")
+    replies = (producer.reply_to(f"PUT {run} temp {lead} {'0 ' * 65_000}") for lead in range(200))
+    fits = all(reply == ["OK"] for reply in replies)
+    producer.ask(f"{'COMMIT' if fits else 'ABORT'} {run}")
+    return fits
+
+
+def slow_reader():
+    """Asks for long replies, and reads 1,500 bytes of them at each step."""
+    connection = socket.socket()
+    connection.setsockopt(socket.SOL_SOCKET, socket.SO_RCVBUF, 2048)
+    connection.setsockopt(socket.IPPROTO_TCP, socket.TCP_MAXSEG, 500)
+    connection.connect(ADDRESS)
+    query = f"POINT {FIELDS} 0,0 2027-01-07T00Z..2028-01-07T00Z"
+    connection.sendall(f"PIN\n{query}\n".encode() + b"FETCH 1 240\n" * 20)
+    while True:
+        assert connection.recv(1500)
+        yield
+
+
+def main():
+    start(STET_MEMORY="128M")
+    producer = Client(is_producer=True)
+    assert load(producer, "pinned")
+    readers = [slow_reader()]
+    for reader in readers:
+        next(reader)
+    ends = time.monotonic() + PIN_LIFETIME
+    producer.ask("DROP pinned@2027-01-07T00Z")
+    assert not load(producer, "next"), "the pins don't hold the memory, so this shows nothing"
+
+    while time.monotonic() < ends + 15:
+        time.sleep(5)
+        producer.listing("LOADS")
+        for reader in readers:
+            next(reader)
+    assert load(producer, "next"), "a pin still holds the dropped run"
+
+
+with tempfile.TemporaryDirectory() as folder:
+    os.chdir(folder)
+    main()
