@@ -40,11 +40,24 @@ def slow_reader():
         yield
 
 
+def stalling_reader(last_words):
+    """Stays busy until its pin has nearly ended, sends `last_words`, and then goes quiet."""
+    reader = Client()
+    reader.listing("PIN")
+    ends = time.monotonic() + PIN_LIFETIME
+    while time.monotonic() < ends - 20:
+        assert reader.reply_to("CLOSE 1") == ["ERR", "no_cursor"]
+        yield
+    reader.socket.sendall(last_words)
+    while True:
+        yield
+
+
 def main():
     start(STET_MEMORY="128M")
     producer = Client(is_producer=True)
     assert load(producer, "pinned")
-    readers = [slow_reader()]
+    readers = [slow_reader(), stalling_reader(b""), stalling_reader(b"FETCH 1")]
     for reader in readers:
         next(reader)
     ends = time.monotonic() + PIN_LIFETIME
