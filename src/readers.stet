@@ -56,6 +56,8 @@ pub fn Reader.pin_runs(edit self, available: [Frozen<Run>], now: MonotonicTime) 
   names
 }
 
+pub fn Reader.pin_end(self) -> MonotonicTime? { @pin?.ends }
+
 pub fn Reader.unpin(edit self) { @pin = none }
 
 pub fn Reader.unpin_if_expired(edit self, now: MonotonicTime) {

@@ -1,6 +1,7 @@
 // Handles one connection: it reads each line, carries out its request, and sends the reply.
 import error
 import net
+import tasks
 import server/auth_throttle
 import server/config
 import server/listener
@@ -30,7 +31,7 @@ pub fn handle_connection(edit connection: listener.Connection, tokens: config.To
   loop {
     connection.mark_idle()  // A shutdown doesn't wait for a connection that is between requests.
     limit = if session.producer is none { max_line_size } else { max_producer_line_size }
-    line = connection.read_line(limit)
+    line = wait_for_client(edit session.reader, () => connection.read_line(limit))
     reply = session.respond(connection.socket, tokens, line) catch e {
       match e {
         Rejection(reason) => {
@@ -44,9 +45,22 @@ pub fn handle_connection(edit connection: listener.Connection, tokens: config.To
       }
     }
 
-    connection.send("{reply}\n")
-    connection.flush()  // The next request may have arrived already, and may wait for the disk.
+    wait_for_client(edit session.reader, () => {
+      connection.send("{reply}\n")
+      connection.flush()  // The next request may have arrived already, and may wait for the disk.
+    })
   }
+}
+
+// Ends the pin on time, however long the client takes, since it may be keeping dropped runs in
+// memory.
+fn wait_for_client<R>(edit reader: Reader, wait: fn() -> R fails listener.EndReason) -> R {
+  ends = reader.pin_end() else return wait()
+  tasks.cancel_when_with(edit reader, wait, lent => {
+    if tasks.sleep(ends - Clock.monotonic()) is not :woke { return }
+    lent.unpin()
+    _ = tasks.sleep(forever)  // Returning would cancel the wait.
+  })
 }
 
 fn Session.respond(edit self, socket: net.Conn, tokens: config.Tokens, line: [u8]) -> Text {
