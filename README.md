@@ -42,7 +42,7 @@ OK 4 done
 2027-01-07T10Z 50.5,0.25 rain=gap:no_hour
 ```
 
-`TOKENS` lists the producers, as `name:token` pairs with commas between them. Readers need no token. There's no TLS, so keep the server on a network that you trust. Runs are saved under `--data`, and are also held in memory at 4 bytes a value, until their producer drops them.
+`TOKENS` lists the producers, as `name:token` pairs with commas between them. Readers need no token. There's no TLS, so keep the server on a network that you trust. Runs are saved under `--data`, and are also held in memory at 4 to 5 bytes a value, until they're dropped and their pins have ended. They may fill 70% of `STET_MEMORY`, which is the container's or the machine's memory by default. Give it at least `512M` for the largest runs.
 
 ## The protocol
 
@@ -93,7 +93,8 @@ The server holds up to 500 runs, each with up to 32 fields, 512 hours (none past
 - A saved piece is the last one that was accepted for its run, field and hour, and is removed with its run.
 - Readers are only shown committed runs, and a run is shown from its commit until it's dropped. It has a value for every declared field, hour and grid point, each piece is the saved one, and its rain totals never fall.
 - A committed run never changes. No producer can change or remove any part of another's run, and a connection writes only as the owner of a token that it has sent.
-- The store's own checks accept every `BEGIN`, `PUT` and `DROP` that's valid. They refuse an owner's `COMMIT` only if a piece is missing, or for its rain. Memory or the disk can still refuse any of them.
+- The only change that a request makes is the one that it asks for, and it gets `OK` only once the store has said that it's saved. A run has the declaration that it was begun with, and is gone after `ABORT` or `DROP`.
+- The store's own checks accept exactly the `BEGIN`, `PUT`, `ABORT` and `DROP` requests that are valid. They refuse an owner's `COMMIT` only if a piece is missing, or if a rain total is negative or falls. Memory or the disk can still refuse any of them.
 
 **Values**
 - Each value is worked out from the one run that it names, and no preferred run covers that field, place and hour. There's a gap exactly when no pinned run does, and its reason is the true one.
@@ -103,6 +104,7 @@ The server holds up to 500 runs, each with up to 32 fields, 512 hours (none past
 - On a route, a row's place has covered the same share of its leg as the time has, to a millionth of a degree.
 
 **Reading**
+- A cursor is opened for the fields, places and hours in its request.
 - `FETCH` gives each requested hour once and in order, with a value or a gap for each field, whatever the sizes of the fetches. It says `done` exactly at the last hour. A fetch that's rejected loses no hours, and no fetch moves another cursor.
 - `PIN` takes just the visible runs. No other request of a reader's looks at the store, and nothing but another `PIN` changes the runs that a connection's rows come from.
 
@@ -113,4 +115,8 @@ The server holds up to 500 runs, each with up to 32 fields, 512 hours (none past
 **Only tested:**
 - Parsing, including the order of a piece's values and which hours a request asks for, and the text of replies. These are compared from end to end with a model in exact fractions (test/model.py), and with a model of two producers and a reader (src/main.tests).
 - That confirmed writes survive crashes, power cuts and a full disk, and what happens when requests race.
-- `MISSING` and `LOADS`, that an open run's `ABORT` is accepted, that a pin lasts its 15 minutes, and the limits on lines and memory.
+- `MISSING` and `LOADS`, that a pin lasts its 15 minutes, and the limits on lines, connections and memory.
+- That a piece reads back from the disk as it was saved, and that a server with full memory starts again (test/full_memory.py).
+- That a pin's memory is freed on time. slow/pin_memory.py takes 16 minutes, so it's run by hand.
+
+**Not tested:** `try_later`, which only a public address gets, and `busy` as the reply to a `PUT` or a `FETCH`.
