@@ -1,15 +1,7 @@
 # Notes
 
 ## Open questions
-SPEC.md is a brief. These are the guesses that the owner would most want to check.
-
-- **Which run is preferred?** The one with the smallest grid cells, then the latest issue, then the first model name. So an old detailed run beats a new coarse one until it ends or its producer drops it. A grid of one point or one row counts as having the step that it declares, which is 1° by default.
-- **Is a run picked for a whole hour, or for each value?** For each value. If the detailed run has no wind, the wind comes from a coarser run, and the row says so.
-- **What of the hours between a coarse run's steps?** They're interpolated within that run, and its rain is spread evenly over the step. The source shows the two steps that were used.
-- **Which interval is an hour's rain for?** The hour that ends then.
-- **Should producers be protected from readers?** They aren't. Readers need no token and can take every connection, which is about 125 for each 512 MB, and a producer then gets `busy`. A crowd of them with long routes can also use up a full server's memory, and some are reset. The alternatives are a port just for producers, or tokens for readers.
-- **Should each producer have a quota, or its own model names?** Neither does. One can fill the 500 runs or the memory, even with open runs that it has forgotten, and can begin a run under another's model name.
-- **Are grids with steps such as 1/12° needed?** A step has to be a whole number of millionths of a degree. A rounded one is slightly out of place, and on a global grid it leaves a gap after the last column.
+None.
 
 ## Rules that must always hold
 1. I never see a run until all of its declared fields and hours are there and its producer has committed it.
@@ -22,6 +14,10 @@ SPEC.md is a brief. These are the guesses that the owner would most want to chec
 8. My run holds just the pieces that I last sent for it, each under its own field and hour, and none from an earlier run of that name.
 
 ## Other rules
+- The finest run is preferred, then the latest, so an old detailed run beats a new coarse one until it ends or its producer drops it. A grid of one point or one row counts as having the step that it declares, which is 1° by default.
+- A run is picked for each value, and not for a whole hour. If the detailed run has no wind, the wind comes from a coarser run, and the row says so.
+- The hours between a run's steps are interpolated within that run, and its rain is spread evenly over the step. An hour's rain is for the hour just ended.
+- A grid's step is a whole number of millionths of a degree, so a 1/12° grid has to be regridded.
 - A run gives no rain for its first declared hour, since it has no total from the hour before. That hour's rain comes from another run, or is a gap.
 - Every field but `rain` is interpolated as a plain number, so wind should be sent as components and not as a direction. The server knows no units, so producers have to agree on them.
 - A piece has no way to mark a point as unknown.
@@ -32,7 +28,7 @@ SPEC.md is a brief. These are the guesses that the owner would most want to chec
 - Rows give longitudes from -180 up to but not including 180.
 - Repeating `COMMIT`, or `BEGIN` with the same declaration while the run is open, succeeds and changes nothing. Repeating `ABORT` or `DROP` gets `no_run`.
 - A dropped run's name can be used again, by any producer. A reader who pinned the old run still gets the old values under that name.
-- Open runs count toward the 500, and never expire. Producers share that limit and the memory. A `PUT` that has no room gets `full`, and a `BEGIN` or `COMMIT` gets `not_saved`.
+- Open runs count toward the 500, and never expire. Producers have no quotas, so one can fill that limit or the memory. A `PUT` that has no room gets `full`, and a `BEGIN` or `COMMIT` gets `not_saved`.
 - The server won't start if its runs need over 75% of its memory limit, so drop some before lowering the limit.
 - Wrong tokens are only slowed for public addresses, so tokens have to be random.
 - The connection is closed after `unknown_command`, `bad_token`, `try_later` or `too_long`, after five idle minutes, and if one request takes over two minutes to arrive. A client that the server has no room for gets `busy`.

@@ -42,7 +42,7 @@ OK 4 done
 2027-01-07T10Z 50.5,0.25 rain=gap:no_hour
 ```
 
-`TOKENS` lists the producers, as `name:token` pairs with commas between them. Readers need no token. There's no TLS, so keep the server on a network that you trust. Runs are saved under `--data`, and are also held in memory at 4 to 5 bytes a value, until they're dropped and their pins have ended. They may fill 70% of `STET_MEMORY`, which is the container's or the machine's memory by default. Give it at least `512M` for the largest runs.
+`TOKENS` lists the producers, as `name:token` pairs with commas between them. Readers need no token. There's no TLS, so keep the server on a network that you trust. Runs are saved under `--data`, and are also held in memory at 4 to 5 bytes a value, until they're dropped and their pins have ended. They may fill 70% of `STET_MEMORY`, which is the container's or the machine's memory by default. Give it at least `512M` for the largest runs. On a server whose memory is full, a crowd of readers with very long routes may be reset.
 
 ## The protocol
 
