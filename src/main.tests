@@ -231,6 +231,54 @@ test "a committed run can be dropped for good, but not aborted" {
   })
 }
 
+// ## Models' names
+
+fn begin_at(model: Str, hour: Int) -> Text {
+  "BEGIN {model}@2027-01-07T0{hour}Z lat=50..51 lon=0..1 hours=0..1 fields=temp"
+}
+
+test "a model's name is its producer's from its first run's BEGIN until its last run is gone" {
+  with_server(() => {
+    for name in ["ann", "bo"] { sign_in(name, name) }
+
+    expect send("ann", begin_at("ukv", 0)) == "OK 2"
+    expect send("bo", begin_at("ukv", 1)) == "ERR not_yours"
+    expect send("bo", "LOADS") == "OK 0"
+    expect send("bo", "DROP ukv@2027-01-07T01Z") == "ERR no_run"
+    expect send("bo", begin_at("ukv2", 1)) == "OK 2"
+
+    first = "ukv@2027-01-07T00Z"
+    send_all("ann", ["PUT {first} temp 0 5 5 5 5", "PUT {first} temp 1 6 6 6 6", "COMMIT {first}"])
+    start([])
+    for name in ["ann", "bo"] { sign_in("{name} again", name) }
+
+    expect send("bo again", begin_at("ukv", 1)) == "ERR not_yours"
+    expect send("ann again", begin_at("ukv", 1)) == "OK 2"
+
+    expect send("ann again", "DROP {first}") == "OK"
+    expect send("bo again", begin_at("ukv", 2)) == "ERR not_yours"
+    expect send("ann again", "DROP ukv@2027-01-07T01Z") == "OK"
+    expect send("bo again", begin_at("ukv", 2)) == "OK 2"
+    expect send("ann again", begin_at("ukv", 3)) == "ERR not_yours"
+  })
+}
+
+test "when two producers begin runs of the same model at once, one gets its name" {
+  with_server(() => {
+    for name in ["ann", "bo"] { sign_in(name, name) }
+
+    (ann, bo) = simulate(
+      only: [],
+      () => tasks.all(
+        () => send("ann", begin_at("icon", 0)),
+        () => send("bo", begin_at("icon", 6)),
+      ),
+    )
+
+    expect [ann, bo].sorted() == ["ERR not_yours", "OK 2"]
+  })
+}
+
 // ## Reading
 
 const coarse = "coarse@2027-01-07T00Z"
