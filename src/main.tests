@@ -550,9 +550,10 @@ test "whatever fails, a run is dropped whole or not at all" {
 type Producer = ann | bo
 
 // Each has a temperature at one point, for the hour of its issue and the next.
-table TinyRun | id: Str                | issued: Int {
-  older       | "older@2027-01-07T00Z" | 0
-  newer       | "newer@2027-01-07T01Z" | 1
+table TinyRun | id: Str                | model: Str | issued: Int {
+  older       | "older@2027-01-07T00Z" | "older"    | 0
+  newer       | "newer@2027-01-07T01Z" | "newer"    | 1
+  rerun       | "older@2027-01-07T02Z" | "older"    | 2
 }
 
 type ZeroOrOne = Int where 0 <= it <= 1
@@ -590,7 +591,14 @@ fn model_write(
   name: TinyRun,
   write: Write,
 ) -> Text {
-  if write is :begin and not runs.has(name) { runs[name] = ModelRun { owner: producer } }
+  if write is :begin and not runs.has(name) {
+    if runs.any((other, run) => other.model == name.model and run.owner != producer) {
+      return "ERR not_yours"
+    }
+
+    runs[name] = ModelRun { owner: producer }
+  }
+
   edit run = runs.get(name) else return "ERR no_run"
   if run.owner != producer { return "ERR not_yours" }
   if run.is_committed and write is not :commit | :drop { return "ERR committed" }
@@ -606,7 +614,7 @@ fn model_write(
 }
 
 fn committed_runs(runs: Map<TinyRun, ModelRun>) -> List<TinyRun> {
-  [TinyRun.newer, :older].filter(name => runs.get(name)?.is_committed == true)
+  [TinyRun.rerun, :newer, :older].filter(name => runs.get(name)?.is_committed == true)
 }
 
 fn model_row(pinned: Map<TinyRun, ModelRun>, hour: Int) -> Text {
@@ -671,8 +679,16 @@ const opening: List<Action> = [
   :read(:open),
 ]
 
-// The reader finishes its cursor, and then reads what the producers have left.
-const closing: List<Action> = [:read(:fetch(0, 4)), :read(:pin), :read(:open), :read(:fetch(0, 4))]
+// Both producers try for a model's name. The reader finishes its cursor, and then reads what they
+// have left.
+const closing: List<Action> = [
+  :write(:bo, :rerun, :begin),
+  :write(:ann, :rerun, :begin),
+  :read(:fetch(0, 4)),
+  :read(:pin),
+  :read(:open),
+  :read(:fetch(0, 4)),
+]
 
 test "two producers and a reader get the replies that a plain model gives" (actions: Actions) {
   with_server(() => {

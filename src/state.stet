@@ -58,6 +58,18 @@ pub fn State.apply(edit self, producer: Str, id: RunId, change: Change) {
   claim if succeeds and @loads.row(id) is some(load) { load.producer == producer }
   claim every other: RunId { other == id or @has_same_run(other, old self) }
 
+  // While I have a run of a model, no producer who has none can get one.
+  claim every name: Text {
+    if (old self).has_run_of(name, id.model) and @has_run_of(producer, id.model) {
+      (old self).has_run_of(producer, id.model)
+    }
+  }
+
+  // A new run gets `not_yours` exactly when its model's name is taken, even on a full server.
+  claim if change is :begin(_) and (old @loads).row(id) is none {
+    (fails :not_yours) == (old self).keeps_name_from(producer, id.model)
+  }
+
   // A piece is the last that was sent for its field and hour, for as long as its run lasts.
   claim if succeeds and @loads.row(id) is not none {
     every field: Name {
@@ -106,7 +118,11 @@ pub fn State.apply(edit self, producer: Str, id: RunId, change: Change) {
 }
 
 spec fn State.allows(self, producer: Str, id: RunId, change: Change) -> Bool {
-  load = @loads.row(id) else return change is :begin(_) and @loads.size() < max_runs
+  load = @loads.row(id)
+    else return change is :begin(_)
+      and not @keeps_name_from(producer, id.model)
+      and @loads.size() < max_runs
+
   load.producer == producer and match change {
     :begin(declaration) => not load.is_committed and load.declaration == declaration
     :put(field, lead, piece) => not load.is_committed
@@ -116,6 +132,17 @@ spec fn State.allows(self, producer: Str, id: RunId, change: Change) -> Bool {
     :abort => not load.is_committed
     :commit | :drop => true
   }
+}
+
+spec fn State.has_run_of(self, producer: Str, model: Name) -> Bool {
+  any id: RunId {
+    id.model == model and @loads.row(id) is some(load) and load.producer == producer
+  }
+}
+
+spec fn State.keeps_name_from(self, producer: Str, model: Name) -> Bool {
+  not @has_run_of(producer, model)
+    and any id: RunId { id.model == model and @loads.row(id) is not none }
 }
 
 spec fn State.has_same_run(self, id: RunId, was: State) -> Bool {
