@@ -12,6 +12,7 @@ None.
 6. A piece or a commit that was confirmed survives a crash.
 7. Nobody else can change or drop my run, and not even I can change it once it's committed.
 8. My run holds just the pieces that I last sent for it, each under its own field and hour, and none from an earlier run of that name.
+9. While I have a run of a model, no producer who has none can begin one.
 
 ## Other rules
 - The finest run is preferred, then the latest, so an old detailed run beats a new coarse one until it ends or its producer drops it. A grid of one point or one row counts as having the step that it declares, which is 1° by default.
@@ -27,7 +28,8 @@ None.
 - Before a route's first waypoint and after its last, the place is that waypoint. Waypoints have to be in order, at least a minute apart.
 - Rows give longitudes from -180 up to but not including 180.
 - Repeating `COMMIT`, or `BEGIN` with the same declaration while the run is open, succeeds and changes nothing. Repeating `ABORT` or `DROP` gets `no_run`.
-- A dropped run's name can be used again, by any producer. A reader who pinned the old run still gets the old values under that name.
+- If older data has several producers with runs of one model, each may begin more for as long as it has one.
+- A dropped run's name can be used again, by any producer who may use its model's name. A reader who pinned the old run still gets the old values under that name.
 - Open runs count toward the 500, and never expire. Producers have no quotas, so one can fill that limit or the memory. A `PUT` that has no room gets `full`, and a `BEGIN` or `COMMIT` gets `not_saved`.
 - The server won't start if its runs need over 75% of its memory limit, so drop some before lowering the limit.
 - Wrong tokens are only slowed for public addresses, so tokens have to be random.

@@ -63,6 +63,8 @@ Times are in UTC, as in `2027-01-07T06Z`. A run is named by its model and its ti
 
 A transaction outlasts its connection and a restart, so pieces can come in any order, over hours and over several connections. The field named `rain` holds running totals, which can't fall or be negative.
 
+A model's name belongs to a producer while it has any run of that model, open or committed, and is free once the last is aborted or dropped. Until then, a `BEGIN` from a producer who has none gets `not_yours`.
+
 | Readers send | Reply | |
 |-|-|-|
 | `PIN` | a listing of runs, preferred first | Fixes the runs for this connection, for 15 minutes. |
@@ -93,6 +95,7 @@ The server holds up to 500 runs, each with up to 32 fields, 512 hours (none past
 - A saved piece is the last one that was accepted for its run, field and hour, and is removed with its run.
 - Readers are only shown committed runs, and a run is shown from its commit until it's dropped. It has a value for every declared field, hour and grid point, each piece is the saved one, and its rain totals never fall.
 - A committed run never changes. No producer can change or remove any part of another's run, and a connection writes only as the owner of a token that it has sent.
+- While a producer has a run of a model, no producer who has none can get one. The store's own checks give a new run's `BEGIN` `not_yours` exactly then, even if it already has 500 runs.
 - The only change that a request makes is the one that it asks for, and it gets `OK` only once the store has said that it's saved. A run has the declaration that it was begun with, and is gone after `ABORT` or `DROP`.
 - The store's own checks accept exactly the `BEGIN`, `PUT`, `ABORT` and `DROP` requests that are valid. They refuse an owner's `COMMIT` only if a piece is missing, or if a rain total is negative or falls. Memory or the disk can still refuse any of them.
 

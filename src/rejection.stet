@@ -13,7 +13,7 @@ pub type Rejection =
   | bad_place
   | bad_route  // A waypoint is malformed, or isn't later than the one before.
   | no_run
-  | not_yours   // Another producer began the run.
+  | not_yours   // Another producer began the run, or has its model's name.
   | conflict    // The run was begun with a different declaration.
   | undeclared  // The run has no such field or hour.
   | wrong_size  // The piece doesn't have one value for each point of the grid.

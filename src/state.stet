@@ -162,8 +162,17 @@ fn State.begin(edit self, producer: Str, id: RunId, declaration: Declaration) {
     return
   }
 
+  if not @may_use_name(producer, id.model) { fail Rejection.not_yours }
   if @loads.size() >= max_runs { fail Rejection.full }
   @loads.insert(id, Load { producer, declaration })
+}
+
+// In older data several producers may share a name, and each of them may go on.
+fn State.may_use_name(self, producer: Str, model: Name) -> Bool {
+  claim result == not @keeps_name_from(producer, model)
+
+  ids = @loads.keys_in(:all).filter(id => id.model == model)
+  ids.is_empty() or ids.any(id => @loads.get(id)?.producer == producer)
 }
 
 // Replaces the piece if it has been sent before.

@@ -102,3 +102,26 @@ test "a full server takes a new run once an old one is gone" {
   state.abort("ann", id_of("m0"))
   state.begin("ann", id_of("new"), one_point())
 }
+
+test "a name that's taken gets not_yours even on a full server" {
+  var state = State {}
+  for i in 0..max_runs { state.begin("ann", id_of("m{i}"), one_point()) }
+
+  expect state.begin("bo", RunId { ..id_of("m0"), issued: 0 }, one_point()) fails :not_yours
+  expect state.begin("bo", id_of("m"), one_point()) fails :full
+}
+
+test "producers who already share a name may both go on, until one has no run of it left" {
+  var state = State {}
+  for issued, producer in ["ann", "bo"] {
+    state.loads.insert(RunId { model: "ukv", issued }, Load { producer, declaration: one_point() })
+  }
+
+  state.begin("ann", RunId { model: "ukv", issued: 2 }, one_point())
+  state.begin("bo", RunId { model: "ukv", issued: 3 }, one_point())
+  expect state.begin("cy", id_of("ukv"), one_point()) fails :not_yours
+
+  for issued in [1, 3] { state.abort("bo", RunId { model: "ukv", issued }) }
+
+  expect state.begin("bo", id_of("ukv"), one_point()) fails :not_yours
+}
