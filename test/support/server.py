@@ -6,13 +6,14 @@ import socket
 import subprocess
 
 ADDRESS = ("127.0.0.1", int(os.environ["PORT"]))
-TOKEN = secrets.token_hex(16)
+TOKENS = {name: secrets.token_hex(16) for name in ["ann", "bob"]}
 
 
 def start(**settings):
+    tokens = ",".join(f"{name}:{token}" for name, token in TOKENS.items())
     process = subprocess.Popen(
         [os.environ["PROGRAM"], "--listen", "%s:%d" % ADDRESS],
-        env={**os.environ, **settings, "TOKENS": f"agency:{TOKEN}"},
+        env={**os.environ, **settings, "TOKENS": tokens},
         stdout=subprocess.PIPE,
     )
     atexit.register(process.kill)
@@ -25,7 +26,14 @@ class Client:
         self.socket = socket.create_connection(ADDRESS, timeout=60)
         self.replies = self.socket.makefile()
         if is_producer:
-            self.ask(f"AUTH {TOKEN}")
+            self.ask(f"AUTH {TOKENS['ann']}")
+
+    def close(self):
+        self.replies.close()
+        self.socket.close()
+
+    def is_closed_by_server(self):
+        return self.replies.read() == ""
 
     def reply_to(self, request):
         self.socket.sendall(f"{request}\n".encode())
