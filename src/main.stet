@@ -18,7 +18,10 @@ data Options is cli.Cli {
   data: cli.File?,      // the folder that holds the runs (data by default)
 }
 
-fn main() {
+fn main() { run(talk.options) }
+
+// The tests pass other limits, since a simulated machine has room for any crowd.
+fn run(limits: listener.Options) {
   system.private_file_modes()  // so that this machine's other users can't read what it saves
   options = cli.read<Options>("forecasts")
   tokens = config.tokens_from_env("TOKENS")
@@ -29,18 +32,18 @@ fn main() {
       state.restore_visible()
     })
 
-    database.upkeep().run(() => serve(options.listen, tokens))
+    database.upkeep().run(() => serve(options.listen, limits, tokens))
   }
 }
 
-fn serve(address: net.Address, tokens: config.Tokens) {
+fn serve(address: net.Address, limits: listener.Options, tokens: config.Tokens) {
   // A client has no way to write that gets past the claims of `State.apply`.
   claim never uses saved_state.Store except [saved_state.Database.state, producing.save]
 
   has_listened = listener.serve(
     address.host,
     address.port,
-    talk.options,
+    limits,
     port => Console.line("listening on {address.line_with_port(port)}"),
     connection => talk.handle_connection(edit connection, tokens),
     talk.send_goodbye,

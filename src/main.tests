@@ -1,7 +1,7 @@
 // These tests run the real main on a simulated network, disk and clock.
 import tasks
 import server/scenarios {
-  checkpoint, power_loss, send_sigterm, set_disk_fault, start, wait, write_bytes,
+  checkpoint, close, power_loss, send_sigterm, set_disk_fault, start, wait, write_bytes,
 }
 
 with scenarios
@@ -12,10 +12,10 @@ const last_piece_of_fine = "PUT {fine} rain 2 1.5 1.5 3.5 3.5"
 
 fn token_of(producer: Str) -> Text { "made-up-token-of-{producer}" }
 
-fn with_server(scenario: fn()) {
-  tokens = "TOKENS=ann:{token_of("ann")},bo:{token_of("bo")}"
-  scenarios.run(main, settings: [tokens, "--listen", "127.0.0.1:8090"], scenario)
-}
+const tokens_setting = "TOKENS=ann:{token_of("ann")},bo:{token_of("bo")}"
+const settings: [Str] = [tokens_setting, "--listen", "127.0.0.1:8090"]
+
+fn with_server(scenario: fn()) { scenarios.run(main, settings: settings, scenario) }
 
 // Sends a request on the named connection, which stays open. Returns the reply, which is empty if
 // there wasn't one.
@@ -714,5 +714,118 @@ test "two producers and a reader get the replies that a plain model gives" (acti
 
       expect send("onlooker of {connection}", "PIN") == pin_reply(runs)
     }
+  })
+}
+
+// ## Crowds
+
+fn with_small_server(size: Int, scenario: fn()) {
+  limits = listener.Options { ..talk.options, max_connections: size }
+  scenarios.run(() => {
+    run(limits)
+    0
+  }, settings: settings, scenario)
+}
+
+// A connection's first request, and its reply if there's room for it.
+table Greeting | reply: Str            | stays: Bool {
+  token        | "OK ann"              | true
+  wrong_token  | "ERR bad_token"       | false
+  no_token     | "ERR bad_arguments"   | true
+  pin          | "OK 0"                | true
+  unsigned     | "ERR not_signed_in"   | true
+  unknown      | "ERR unknown_command" | false
+  long         | "ERR too_long"        | false
+}
+
+fn Greeting.request(self) -> Text {
+  match self {
+    :token => "AUTH {token_of("ann")}"
+    :wrong_token => "AUTH guess"
+    :no_token => "AUTH"
+    :pin => "PIN"
+    :unsigned => "LOADS"
+    :unknown => "HELLO"
+    :long => "ROUTE{" 1".repeat(40_000)}"
+  }
+}
+
+type ServerSize = Int where 1 <= it <= 20
+type Headcount = Int where 1 <= it <= 9
+
+type Movement =
+  | arrive(Greeting, Headcount)
+  | stay_silent(Headcount)
+  | reader_signs_in
+  | reader_leaves
+  | reader_is_sent_away(is_too_long: Bool)
+  | producer_leaves
+
+type Movements = List<Movement> where it.size <= 12
+
+// The connections that have been served, and are still open.
+data Crowd { size: Int, readers: List<Text> = [], producers: List<Text> = [], arrivals: Int = 0 }
+
+fn Crowd.new_connection(edit self) -> Text {
+  @arrivals += 1
+  "client {@arrivals}"
+}
+
+fn Crowd.has_room_for(self, greeting: Greeting) -> Bool {
+  kept = if @size < 16 { (@size + 1) / 2 } else { 8 }
+  @readers.size + @producers.size < @size
+    and (greeting is :token | :wrong_token or @readers.size + kept < @size)
+}
+
+fn Crowd.arrive(edit self, greeting: Greeting) {
+  connection = @new_connection()
+  has_room = @has_room_for(greeting)
+  reply = write_bytes(connection, "{greeting.request()}\n", 1s)
+  expect reply.bytes().utf8_lossy() == "{if has_room { greeting.reply } else { "ERR busy" }}\n"
+  expect reply.is_closed() == not (has_room and greeting.stays)
+  if reply.is_closed() { return }
+  if greeting is :token { @producers.push(connection) } else { @readers.push(connection) }
+}
+
+fn Crowd.move(edit self, movement: Movement) {
+  match movement {
+    :arrive(greeting, count) => for _ in 0..count { @arrive(greeting) }
+
+    // After ten seconds these mustn't be in anyone's way, so the model doesn't count them.
+    :stay_silent(count) => {
+      for _ in 0..count { _ = write_bytes(@new_connection(), "", 1ms) }
+
+      wait(9s)
+    }
+    :reader_signs_in => {
+      connection = @readers.pop() else return
+      sign_in(connection)
+      @producers.push(connection)
+    }
+    :reader_leaves => close(@readers.pop() else return)
+    :reader_is_sent_away(is_too_long) => {
+      greeting: Greeting = if is_too_long { :long } else { :unknown }
+      expect send(@readers.pop() else return, greeting.request()) == greeting.reply
+    }
+    :producer_leaves => close(@producers.pop() else return)
+  }
+}
+
+test "whoever comes and goes, producers have their connections, and nobody who's served is cut off" (
+  size: ServerSize,
+  movements: Movements,
+) {
+  with_small_server(size, () => {
+    var crowd = Crowd { size }
+    for _ in 0..size { crowd.arrive(:pin) }
+
+    for movement in movements { crowd.move(movement) }
+
+    for greeting in [Greeting.pin, :token] {
+      while crowd.has_room_for(greeting) { crowd.arrive(greeting) }
+      crowd.arrive(greeting)
+    }
+
+    for connection in crowd.readers + crowd.producers { expect send(connection, "UNPIN") == "OK" }
   })
 }
