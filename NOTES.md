@@ -13,6 +13,7 @@ None.
 7. Nobody else can change or drop my run, and not even I can change it once it's committed.
 8. My run holds just the pieces that I last sent for it, each under its own field and hour, and none from an earlier run of that name.
 9. While I have a run of a model, no producer who has none can begin one.
+10. However many readers are connected, a producer can sign in and load a run, and no reader loses a pin or an hour for it.
 
 ## Other rules
 - The finest run is preferred, then the latest, so an old detailed run beats a new coarse one until it ends or its producer drops it. A grid of one point or one row counts as having the step that it declares, which is 1° by default.
@@ -33,4 +34,5 @@ None.
 - Open runs count toward the 500, and never expire. Producers have no quotas, so one can fill that limit or the memory. A `PUT` that has no room gets `full`, and a `BEGIN` or `COMMIT` gets `not_saved`.
 - The server won't start if its runs need over 75% of its memory limit, so drop some before lowering the limit.
 - Wrong tokens are only slowed for public addresses, so tokens have to be random.
-- The connection is closed after `unknown_command`, `bad_token`, `try_later` or `too_long`, after five idle minutes, and if one request takes over two minutes to arrive. A client that the server has no room for gets `busy`.
+- The connection is closed after `unknown_command`, `bad_token`, `try_later` or `too_long`, after five idle minutes, and if one request takes over two minutes to arrive.
+- A connection counts as a reader's from its first request, even one that's rejected, until it closes or signs in. If the server has an odd number of connections under sixteen, producers get the larger half.

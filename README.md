@@ -89,6 +89,10 @@ Each value comes from the run with the smallest grid cells that can give it. Tie
 
 The server holds up to 500 runs, each with up to 32 fields, 512 hours (none past hour 9,999) and 2 million grid points. A pin can have 8 open cursors. A line can have 64 KiB, or 32 MiB after `AUTH`.
 
+The server has a connection for each 4 MB of `STET_MEMORY`, as far as its limit on open files allows. Eight are kept for producers, or half if there are under sixteen, and producers may also take any other that's free. A connection is a producer's once it has sent a valid `AUTH`. While readers have all of their share, a first request other than `AUTH` gets `ERR busy`, and the connection is closed. Nobody who has been served is cut off to make room, but a connection that has sent nothing for five seconds is, and sooner if there are several.
+
+A flood of new connections, or requests that are stalled on purpose, may still delay a producer, who gets `ERR busy` and should try again. With only two or three connections free, a new silent one each second is enough. On a crowded server, one public address can have only half of the connections, so producers shouldn't share one with readers.
+
 ## What's proved
 
 **Loading**
@@ -111,6 +115,10 @@ The server holds up to 500 runs, each with up to 32 fields, 512 hours (none past
 - `FETCH` gives each requested hour once and in order, with a value or a gap for each field, whatever the sizes of the fetches. It says `done` exactly at the last hour. A fetch that's rejected loses no hours, and no fetch moves another cursor.
 - `PIN` takes just the visible runs. No other request of a reader's looks at the store, and nothing but another `PIN` changes the runs that a connection's rows come from.
 
+**Connections**
+- Once a request has been handled, its connection is a producer's or has one of the readers' *seats*, unless it was turned away for lack of room or for its token.
+- There are as many seats as connections, less those kept for producers. No more than that are ever taken, and a seat is only refused when they all are.
+
 **Where the proofs stop.** They begin with a parsed request, and end with the rows before they're written as text. They cover one request at a time, and not the loop that reads a connection's lines and sends the replies. They say nothing of a request that panics or is stopped. They take the libraries on trust, including the store and the check of a token. After a restart, the step that shows the committed runs again is proved, but it's only tested that the server takes it.
 
 **Also checked at run time,** on every write, which is refused if it breaks one: a committed run never changes, a run is visible exactly while it's committed, a piece lasts no longer than its run, and a run keeps its producer and its declaration.
@@ -119,7 +127,8 @@ The server holds up to 500 runs, each with up to 32 fields, 512 hours (none past
 - Parsing, including the order of a piece's values and which hours a request asks for, and the text of replies. These are compared from end to end with a model in exact fractions (test/model.py), and with a model of two producers and a reader (src/main.tests).
 - That confirmed writes survive crashes, power cuts and a full disk, and what happens when requests race.
 - `MISSING` and `LOADS`, that a pin lasts its 15 minutes, and the limits on lines, connections and memory.
+- That a seat is given back when its reader leaves or signs in, and that a producer really gets in past a crowd or silent connections, with no reader cut off (test/crowd.py, and a model of a crowd in src/main.tests).
 - That a piece reads back from the disk as it was saved, and that a server with full memory starts again (test/full_memory.py).
 - That a pin's memory is freed on time. slow/pin_memory.py takes 16 minutes, so it's run by hand.
 
-**Not tested:** `try_later`, which only a public address gets, and `busy` as the reply to a `PUT` or a `FETCH`.
+**Not tested:** `try_later` and the limit on one address's connections, which only apply to a public address, and `busy` as the reply to a `PUT` or a `FETCH`.

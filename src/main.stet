@@ -10,6 +10,7 @@ import server/listener
 import server/rules
 import server/saved_state
 import ./producing
+import ./seating { Seating, Seats }
 import ./state { database }
 import ./talk
 
@@ -32,7 +33,9 @@ fn run(limits: listener.Options) {
       state.restore_visible()
     })
 
-    database.upkeep().run(() => serve(options.listen, limits, tokens))
+    with Seating = Seats(limits.effective_max_connections()) {
+      database.upkeep().run(() => serve(options.listen, limits, tokens))
+    }
   }
 }
 

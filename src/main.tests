@@ -829,3 +829,32 @@ test "whoever comes and goes, producers have their connections, and nobody who's
     for connection in crowd.readers + crowd.producers { expect send(connection, "UNPIN") == "OK" }
   })
 }
+
+test "of readers who arrive together, only as many as there are seats are served" {
+  with_small_server(6, () => {
+    replies = simulate(only: [], () => tasks.map_index(6, i => {
+      send("client {i}", if i == 0 { "AUTH {token_of("ann")}" } else { "UNPIN" })
+    }))
+
+    expect replies.sorted() == ["ERR busy", "ERR busy", "OK", "OK", "OK", "OK ann"]
+  })
+}
+
+test "a reader who is partway through a request isn't cut off to make room" {
+  with_small_server(2, () => {
+    expect send("reader", "PIN") == "OK 0"
+    sign_in("ann")
+    _ = write_bytes("reader", "POINT temp", 1m)
+    expect send("bo", "AUTH {token_of("bo")}") == "ERR busy"
+    expect send("reader", " 0,0 2027-01-07T00Z") == "OK 1 1"
+  })
+}
+
+test "a reader who is closed for being idle leaves its seat for another" {
+  with_small_server(2, () => {
+    expect send("idle reader", "PIN") == "OK 0"
+    expect send("early reader", "PIN") == "ERR busy"
+    wait(301s)
+    expect send("late reader", "PIN") == "OK 0"
+  })
+}

@@ -10,6 +10,7 @@ import ./protocol
 import ./readers { Reader }
 import ./reading
 import ./rejection { Rejection }
+import ./seating { Seat, Seating }
 
 const max_line_size = 64 << 10
 
@@ -24,14 +25,20 @@ pub const options: listener.Options = listener.Options {
   memory_per_connection: 2 << 20,  // a reader's cursors and its largest reply
 }
 
-type Session { producer: Text? = none, reader: Reader }
+type Session { producer: Text? = none, seat: Seat? = none, reader: Reader }
 
 pub fn handle_connection(edit connection: listener.Connection, tokens: config.Tokens) {
   var session = Session { reader: Reader() }
   loop {
     connection.mark_idle()  // A shutdown doesn't wait for a connection that is between requests.
     limit = if session.producer is none { max_line_size } else { max_producer_line_size }
-    line = wait_for_client(edit session.reader, () => connection.read_line(limit))
+    line = wait_for_client(edit session.reader, () => connection.read_line(limit)) catch :too_long {
+      session.admit()  // With no room, even this request gets `busy`.
+      fail listener.EndReason.too_long
+    }
+
+    // Only a connection that hasn't sent a request yet may be ended to make room for another.
+    connection.evict_when_full = :never
     reply = session.respond(connection.socket, tokens, line) catch e {
       match e {
         Rejection(reason) => {
@@ -42,6 +49,7 @@ pub fn handle_connection(edit connection: listener.Connection, tokens: config.To
           Log.line("can't save a change: {failure}")
           if failure.had_no_effect() { "ERR not_saved" } else { "ERR maybe_saved" }
         }
+        listener.EndReason(reason) => fail reason
       }
     }
 
@@ -83,15 +91,34 @@ fn Session.respond(edit self, socket: net.Conn, tokens: config.Tokens, line: [u8
       outcome is :valid(name) and @producer == name
     }
 
+  // A connection is only served, and left open, if it's a producer's or has a seat.
+  claim @is_admitted() or fails listener.EndReason.full or fails :bad_token or fails :try_later
+
   @reader.unpin_if_expired(Clock.monotonic())
-  match protocol.parse(line) {
+  parsed_request = protocol.parse(line) catch rejection {
+    @admit()
+    fail rejection
+  }
+
+  if parsed_request is not :sign_in(_) { @admit() }
+  match parsed_request {
     :sign_in(token) => {
       name = token_owner(socket, tokens, token)
       @producer = name
+      @seat = none
       "OK {name}"
     }
     :produce(request) => producing.respond(@producer else fail Rejection.not_signed_in, request)
     :consult(request) => reading.respond(edit @reader, request)
+  }
+}
+
+fn Session.is_admitted(self) -> Bool { @producer is not none or @seat is not none }
+
+// Unlike `Rejection.busy`, this failure closes the connection, which leaves it for a producer.
+fn Session.admit(edit self) {
+  if not @is_admitted() {
+    @seat = Seating.take_seat() else fail listener.EndReason.full
   }
 }
 

@@ -56,11 +56,13 @@ def check_longest_route():
 
 
 def check_crowd():
-    """A client that there's no room for is told so, and those that have a place are still served."""
+    """A reader that there's no room for is told so, and those that have a place are still served,
+    even after a producer has loaded the largest grid."""
     crowd = []
     while (reply := (client := Client()).reply_to("UNPIN")) == ["OK"]:
         crowd.append(client)
     assert reply == ["ERR", "busy"] and len(crowd) >= 100, (reply, len(crowd))
+    load(Client(is_producer=True), "storm@2027-01-07T00Z", BIG_GRID, [0], ["temp"], big_piece)
     for client in crowd:
         client.ask("UNPIN")
 
