@@ -35,4 +35,5 @@ None.
 - The server won't start if its runs need over 75% of its memory limit, so drop some before lowering the limit.
 - Wrong tokens are only slowed for public addresses, so tokens have to be random.
 - The connection is closed after `unknown_command`, `bad_token`, `try_later` or `too_long`, after five idle minutes, and if one request takes over two minutes to arrive.
+- When the work for a `PUT` or a `FETCH` is cut short, the reply is `ERR busy`, nothing changes, and the connection stays open for another try.
 - A connection counts as a reader's from its first request, even one that's rejected, until it closes or signs in. If the server has an odd number of connections under sixteen, producers get the larger half.

@@ -36,6 +36,11 @@ pub fn respond(producer: Str, request: ProducerRequest) -> Text {
     State.apply returned _ and saved_state.Database.change returned _
   }
 
+  // If the work on a piece is cut short, the producer is told so, and nothing changes.
+  claim if read_piece failed :busy {
+    fails Rejection.busy and saved_state.Database.change never called
+  }
+
   match request {
     :begin(id, declaration) =>
       "{save(producer, id, :begin(declaration))} {declaration.piece_count()}"
@@ -58,6 +63,12 @@ pub fn respond(producer: Str, request: ProducerRequest) -> Text {
 // Without the check, a piece that nearly fits would end the connection with no reply.
 fn read_piece(numbers: Str) -> Piece {
   claim if succeeds { arguments.piece(numbers) == result }
+
+  // A producer is never told that good values are bad, or that the server is full when it isn't.
+  claim succeeds
+    or (fails :bad_value and arguments.piece(numbers) is none)
+    or (fails :full and config.has_memory_for_growth returned false)
+    or fails :busy
 
   most_values = min(numbers.size.ceil_div(2), max_points)
   if not config.has_memory_for_growth(most_values * peak_bytes_per_value) { fail Rejection.full }

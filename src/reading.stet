@@ -26,6 +26,7 @@ pub fn respond(edit reader: Reader, request: ReaderRequest) -> Text {
   }
 
   claim every Reader.fetch(_, _, _) returned batch { succeeds and result == replies.batch(batch) }
+  claim if Reader.fetch failed :busy { fails :busy }
 
   match request {
     :pin => pin(edit reader)

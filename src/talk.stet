@@ -28,6 +28,13 @@ pub const options: listener.Options = listener.Options {
 type Session { producer: Text? = none, seat: Seat? = none, reader: Reader }
 
 pub fn handle_connection(edit connection: listener.Connection, tokens: config.Tokens) {
+  // No other rejection costs a client its connection, and so its pin. That includes `busy`.
+  claim if succeeds {
+    Session.respond failed :unknown_command
+      or Session.respond failed :bad_token
+      or Session.respond failed :try_later
+  }
+
   var session = Session { reader: Reader() }
   loop {
     connection.mark_idle()  // A shutdown doesn't wait for a connection that is between requests.
