@@ -101,7 +101,7 @@ A flood of new connections, or requests that are stalled on purpose, may still d
 - A committed run never changes. No producer can change or remove any part of another's run, and a connection writes only as the owner of a token that it has sent.
 - While a producer has a run of a model, no producer who has none can get one. The store's own checks give a new run's `BEGIN` `not_yours` exactly then, even if it already has 500 runs.
 - The only change that a request makes is the one that it asks for, and it gets `OK` only once the store has said that it's saved. A run has the declaration that it was begun with, and is gone after `ABORT` or `DROP`.
-- A `PUT` whose values are well formed never has them refused as `bad_value`. If reading them ends in `busy`, that's the request's answer, and nothing changes.
+- Reading a `PUT`'s values only gives `bad_value` if they're malformed or too many. If it ends in `busy`, that's the request's answer, and nothing changes.
 - The store's own checks accept exactly the `BEGIN`, `PUT`, `ABORT` and `DROP` requests that are valid. They refuse an owner's `COMMIT` only if a piece is missing, or if a rain total is negative or falls. Memory or the disk can still refuse any of them.
 
 **Values**
@@ -121,7 +121,7 @@ A flood of new connections, or requests that are stalled on purpose, may still d
 - No rejection of a request but `unknown_command`, `bad_token` and `try_later` closes the connection of a client that has been served, so `busy` for a `PUT` or a `FETCH` doesn't. A line that's too long or too slow still does.
 - There are as many seats as connections, less those kept for producers. No more than that are ever taken, and a seat is only refused when they all are.
 
-**Where the proofs stop.** They begin with a parsed request, and end with the rows before they're written as text. They cover one request at a time. Of the loop that reads a connection's lines and sends the replies, they only say which rejections make it return. They say nothing of a request that panics or is stopped. They take the libraries on trust, including the store and the check of a token. After a restart, the step that shows the committed runs again is proved, but it's only tested that the server takes it.
+**Where the proofs stop.** They begin with a parsed request, and end with the rows before they're written as text. They cover one request at a time. Of the loop that reads a connection's lines and sends the replies, they only say what can end it. They say nothing of a request that panics or is stopped. They take the libraries on trust, including the store and the check of a token. After a restart, the step that shows the committed runs again is proved, but it's only tested that the server takes it.
 
 **Also checked at run time,** on every write, which is refused if it breaks one: a committed run never changes, a run is visible exactly while it's committed, a piece lasts no longer than its run, and a run keeps its producer and its declaration.
 

@@ -35,6 +35,11 @@ pub fn handle_connection(edit connection: listener.Connection, tokens: config.To
       or Session.respond failed :try_later
   }
 
+  // Otherwise it only ends for lack of a seat, or because a read or a write has failed.
+  claim if fails {
+    Session.admit failed _ or wait_for_client failed _ or listener.Connection.send failed _
+  }
+
   var session = Session { reader: Reader() }
   loop {
     connection.mark_idle()  // A shutdown doesn't wait for a connection that is between requests.
@@ -98,7 +103,7 @@ fn Session.respond(edit self, socket: net.Conn, tokens: config.Tokens, line: [u8
       outcome is :valid(name) and @producer == name
     }
 
-  // A connection is only served, and left open, if it's a producer's or has a seat.
+  // A connection is only left open if it's a producer's or has a seat.
   claim @is_admitted() or fails listener.EndReason.full or fails :bad_token or fails :try_later
 
   @reader.unpin_if_expired(Clock.monotonic())
