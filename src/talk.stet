@@ -129,6 +129,8 @@ fn Session.is_admitted(self) -> Bool { @producer is not none or @seat is not non
 
 // Unlike `Rejection.busy`, this failure closes the connection, which leaves it for a producer.
 fn Session.admit(edit self) {
+  claim if old @producer is not none or old @seat is not none { succeeds }
+
   if not @is_admitted() {
     @seat = Seating.take_seat() else fail listener.EndReason.full
   }
