@@ -32,6 +32,7 @@ None.
 - If older data has several producers with runs of one model, each may begin more for as long as it has one.
 - A dropped run's name can be used again, by any producer who may use its model's name. A reader who pinned the old run still gets the old values under that name.
 - Open runs count toward the 500, and never expire. Producers have no quotas, so one can fill that limit or the memory. A `PUT` that has no room gets `full`, and a `BEGIN` or `COMMIT` gets `not_saved`.
+- Several of the largest pieces at once can use up the memory, and a producer's connection is then reset. It's safe to send the piece again.
 - The server won't start if its runs need over 75% of its memory limit, so drop some before lowering the limit.
 - Wrong tokens are only slowed for public addresses, so tokens have to be random.
 - The connection is closed after `unknown_command`, `bad_token`, `try_later` or `too_long`, after five idle minutes, and if one request takes over two minutes to arrive.
