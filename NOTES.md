@@ -5,19 +5,24 @@ None.
 
 ## Rules that must always hold
 1. I never see a run until all of its declared fields and hours are there and its producer has committed it.
-2. My rainfall is never the difference between totals from different runs or places, and is never negative.
+2. My rainfall is never the difference between totals from different runs or places, even at a window's edge, and is never negative.
 3. Each hour that I asked for comes exactly once, in order, with a value or an explicit gap for each field.
-4. Every value comes from the run that it names, and no preferred run could have given it. I get a gap only if no run could.
+4. Every value comes from the run that it names. My cursor's choice allows that run at that hour, and no run that the choice puts earlier could have given it. I get a gap only if no run that it allows could.
 5. Once I've pinned the runs, nothing that a producer does changes my answers.
 6. A piece or a commit that was confirmed survives a crash.
 7. Nobody else can change or drop my run, and not even I can change it once it's committed.
 8. My run holds just the pieces that I last sent for it, each under its own field and hour, and none from an earlier run of that name.
 9. While I have a run of a model, no producer who has none can begin one.
 10. However many readers are connected, a producer can sign in and load a run, and no reader loses a pin or an hour for it.
+11. A choice never changes what a run says.
+12. Nothing that I choose later changes the rows of an open cursor.
 
 ## Other rules
-- The finest run is preferred, then the latest, so an old detailed run beats a new coarse one until it ends or its producer drops it. A grid of one point or one row counts as having the step that it declares, which is 1° by default.
+- The finest run is preferred, then the latest, so an old detailed run beats a new coarse one until it ends or its producer drops it, unless the reader chooses otherwise. A grid of one point or one row counts as having the step that it declares, which is 1° by default.
 - A run is picked for each value, and not for a whole hour. If the detailed run has no wind, the wind comes from a coarser run, and the row says so.
+- `asof` goes by a run's time of issue, and not by when it was committed. It can't bring back a run that was dropped before the pin.
+- A `USE` may repeat a term or an exclusion, and each counts toward its sixteen words. A word that isn't UTF-8 is malformed like any other, though in other requests it gets `unknown_command`.
+- No choice should make a `FETCH` take much over twice as long as the slowest one with no choice on the same runs, and a reader who makes no choice doesn't pay for them.
 - The hours between a run's steps are interpolated within that run, and its rain is spread evenly over the step. An hour's rain is for the hour just ended.
 - A grid's step is a whole number of millionths of a degree, so a 1/12° grid has to be regridded.
 - A run gives no rain for its first declared hour, since it has no total from the hour before. That hour's rain comes from another run, or is a gap.
