@@ -1,5 +1,6 @@
 // Reads the words of a request. Each function returns none if its text is malformed or out of
 // range.
+import ./choices { Choice, Selector, Term, Window }
 import ./declaration { Fields, Leads, Name, RunId, max_fields, max_leads }
 import ./grid {
   Axis, Degrees, Grid, Latitude, Longitude, Place, Spacing, max_points, normal_longitude,
@@ -7,6 +8,8 @@ import ./grid {
 import ./hours { Hour, Lead }
 import ./routes { Route, Waypoint }
 import ./values { Piece, Value }
+
+const max_choice_words = 16
 
 // Such as fine@2027-01-07T06Z.
 pub fn run_id(text: Str) -> RunId? {
@@ -98,6 +101,47 @@ pub fn period(text: Str) -> (Hour, Hour)? {
   first = try hours.parse(start)
   last = try hours.parse(end else start)
   if first <= last { (first, last) } else { none }
+}
+
+// Such as ukv+3..36 glob * -ukv@2027-01-07T00Z asof=2027-01-07T06Z.
+pub fn choice(text: Str) -> Choice? {
+  words = text.words_n(max_choice_words + 1)
+  if words.size > max_choice_words { return none }
+
+  var parsed = Choice { terms: [], excluded: [], as_of: none }
+  for word in words {
+    if word.strip_prefix("asof=") is some(hour) {
+      if parsed.as_of is not none { return none }
+      parsed.as_of = try hours.parse(hour)
+    } else if word.strip_prefix("-") is some(name) {
+      parsed.excluded.push(try model_or_run(name))
+    } else {
+      parsed.terms.push(try term(word))
+    }
+  }
+
+  if parsed.terms.is_empty() { parsed.terms = choices.everything.terms }
+  parsed
+}
+
+fn term(text: Str) -> Term? {
+  (name, range) = text.cut('+')
+  Term {
+    selector: if name == "*" { :every_run } else { try model_or_run(name) },
+    window: if range is some(ends) { try window(ends) } else { none },
+  }
+}
+
+fn model_or_run(text: Str) -> Selector? {
+  if text.has('@') { :run(try run_id(text)) } else { :model(try Name.of(text)) }
+}
+
+// Unlike a range of leads, this needs both of its ends, and has no step.
+fn window(text: Str) -> Window? {
+  (start, end) = text.cut_text("..")
+  first = try lead(start)
+  last = try lead(try end)
+  if first <= last { Window { first, last } } else { none }
 }
 
 pub type Positive = Int where it >= 1

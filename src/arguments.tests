@@ -43,3 +43,41 @@ test "each waypoint is later than the one before" {
   expect route("{start} {each("1,1@1970-01-01T01:00Z", "1,1@1970-01-01T00:59Z", "1,1")}") is none
   expect route("{start} 1,1@9999-12-31T23:01Z") is none
 }
+
+test "a choice has terms, exclusions and a latest issue, in any order" {
+  run = RunId { model: "ukv", issued: 3 }
+  expect choice("-icon ukv+3..36 asof=1970-01-01T06Z *  -{run.text()} {run.text()}+0..9999 asof")
+    == Choice {
+      terms: [
+        Term { selector: :model("ukv"), window: Window { first: 3, last: 36 } },
+        Term { selector: :every_run, window: none },
+        Term { selector: :run(run), window: Window { first: 0, last: 9999 } },
+        Term { selector: :model("asof"), window: none },
+      ],
+      excluded: [:model("icon"), :run(run)],
+      as_of: 6,
+    }
+}
+
+test "a choice with no term means every run" {
+  expect choice(each("", " ", "*")) == choices.everything
+  expect choice(each("-ukv", "asof=1970-01-01T06Z"))?.terms == choices.everything.terms
+}
+
+test "a choice has sixteen words at most, of whatever kinds, and one asof" {
+  word = each("ukv ", "-ukv ")
+  expect choice(word.repeat(16)) is not none
+  expect choice(word.repeat(16) + each("ukv", "-ukv", "asof=1970-01-01T06Z")) is none
+  expect choice("asof=1970-01-01T06Z {word}asof=1970-01-01T06Z") is none
+}
+
+test "a window has two leads in order, and only a term has one" {
+  expect choice("ukv+{each("", "3", "3..", "..3", "5..4", "-1..3", "0..10000", "0..6/3", "0..+3")}")
+    is none
+  expect choice("{each("", "-ukv", "asof=1970-01-01T06Z", "ukv+0..3")}+0..3") is none
+}
+
+test "each word of a choice names one model, one run or one hour" {
+  expect choice(each("UKV", "ukv,glob", "uk*", "x".repeat(33), "-", "-*", "--ukv")) is none
+  expect choice(each("ukv@", "ukv@2027-02-30T00Z", "*@1970-01-01T06Z", "asof=", "asof=6")) is none
+}
