@@ -18,3 +18,33 @@ pub const everything: Choice = Choice {
   excluded: [],
   as_of: none,
 }
+
+// Returns the position of the first term that matches the run, whatever its window, or none if the
+// run is left out.
+pub fn Choice.first_term(self, id: RunId) -> Size? {
+  if @leaves_out(id) { return none }
+  @terms.find_where(term => term.selector.matches(id))
+}
+
+// Like `first_term`, but the run's own hour has to be in the term's window too.
+pub fn Choice.first_term_at(self, id: RunId, hour: Hour) -> Size? {
+  if @leaves_out(id) { return none }
+  @terms.find_where(term => term.has_lead(hour - id.issued) and term.selector.matches(id))
+}
+
+fn Choice.leaves_out(self, id: RunId) -> Bool {
+  (@as_of is some(latest) and id.issued > latest) or @excluded.any(each => each.matches(id))
+}
+
+fn Selector.matches(self, id: RunId) -> Bool {
+  match self {
+    :every_run => true
+    :model(name) => name == id.model
+    :run(named) => named == id
+  }
+}
+
+fn Term.has_lead(self, lead: Int) -> Bool {
+  window = @window else return true
+  window.first <= lead <= window.last
+}

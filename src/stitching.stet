@@ -1,5 +1,6 @@
 // Picks the run that each value comes from.
-import ./declaration { Name, RunId }
+import ./choices { Choice }
+import ./declaration { Fields, Name, RunId }
 import ./grid { Place }
 import ./hours { Hour }
 import ./runs { Run }
@@ -30,13 +31,69 @@ pub fn Lineup.new(available: [Frozen<Run>]) -> Lineup {
   }
 }
 
+// The runs that a choice has a term for, whatever the windows. They come term by term, once each.
+pub fn Lineup.chosen_runs(self, choice: Choice) -> List<RunId> {
+  @ranked(choice, id => choice.first_term(id))
+    .filter(entry => entry.term < choice.terms.size)
+    .map(entry => @runs[entry.position].id)
+}
+
+// A run's position in its lineup, and its first term's in a choice. If it has no term, that's the
+// number of terms.
+data Ranked { position: Size, term: Size }
+
+// Has each run once, in the order of their terms, and then in the lineup's.
+fn Lineup.ranked(self, choice: Choice, term_of: pure fn(RunId) -> Size?) -> List<Ranked> {
+  var ranking = List.filled_by(@runs.size, position => {
+    Ranked { position, term: term_of(@runs[position].id) else choice.terms.size }
+  })
+
+  ranking.sort_by_int(entry => entry.term)
+  ranking
+}
+
 pub type Gap =
-  | no_field  // No run has the field.
-  | no_area   // None of those that have it reach the place.
-  | no_hour   // Some do, but not at this hour.
+  | no_field    // No run has the field.
+  | no_area     // None of those that have it reach the place.
+  | no_hour     // Some do, but not at this hour.
+  | not_chosen  // Some could give the value, but the choice allows none of them.
 
 pub type Reading = value(source: RunId, Sample) | gap(Gap)
 
+// Returns a reading for each field, in the same order.
+pub fn Lineup.readings(
+  self,
+  choice: Choice,
+  fields: Fields,
+  place: Place,
+  hour: Hour,
+) -> List<Reading> {
+  // Ranking looks at every run, though the first few usually give all of a row.
+  if choice == choices.everything { return fields.map(field => @reading(field, place, hour)) }
+
+  // However many terms match a run, it's only tried once for each value.
+  ranking = @ranked(choice, id => choice.first_term_at(id, hour))
+  fields.map(field => @chosen_reading(choice, ranking, field, place, hour))
+}
+
+fn Lineup.chosen_reading(
+  self,
+  choice: Choice,
+  ranking: [Ranked],
+  field: Name,
+  place: Place,
+  hour: Hour,
+) -> Reading {
+  for entry in ranking {
+    run = @runs[entry.position]
+    found = sample(run.value, field, place, hour) else continue
+    return if entry.term < choice.terms.size { :value(run.id, found) } else { :gap(:not_chosen) }
+  }
+
+  :gap(@explain_gap(field, place))
+}
+
+// The reading when every run is allowed.
 pub fn Lineup.reading(self, field: Name, place: Place, hour: Hour) -> Reading {
   claim (result is :gap(_)) == every run in @runs { not covers(run.value, field, place, hour) }
 
@@ -59,6 +116,7 @@ pub fn Lineup.reading(self, field: Name, place: Place, hour: Hour) -> Reading {
   :gap(@explain_gap(field, place))
 }
 
+// Whether this is why no run at all can give a value.
 pub spec fn Lineup.is_true_reason(self, gap: Gap, field: Name, place: Place) -> Bool {
   has_field = any run in @runs { run.declared.fields.has(field) }
   reaches = any run in @runs {
@@ -69,6 +127,7 @@ pub spec fn Lineup.is_true_reason(self, gap: Gap, field: Name, place: Place) -> 
     :no_field => not has_field
     :no_area => has_field and not reaches
     :no_hour => reaches
+    :not_chosen => false
   }
 }
 

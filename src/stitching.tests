@@ -1,3 +1,4 @@
+import ./arguments
 import ./fixtures { place, run_of }
 
 // The totals are far apart, so subtracting one run's from the other's would show.
@@ -47,4 +48,42 @@ test "among runs of the same detail, the newest is preferred, and then the first
   }))
 
   expect lineup.runs.map(run => Text(run.id.model)) == ["b", "c", "a"]
+}
+
+fn choice_of(words: Str) -> Choice { arguments.choice(words) else panic("that's a choice") }
+
+fn timeline(words: Str, field: Name, hours: [Hour]) -> List<Text> {
+  lineup = fine_and_coarse()
+  hours.map(hour => summary(lineup.readings(choice_of(words), [field], place(5, 5), hour)[0]))
+}
+
+test "a choice's terms are tried in order, each within its window" {
+  expect timeline("coarse fine", "temp", [2, 3]) == ["coarse 50020", "coarse 50030"]
+  expect timeline("fine+1..1 coarse+0..3 fine", "temp", [2, 3, 4, 5, 13])
+    == ["coarse 50020", "fine 7", "fine 14", "not_chosen", "no_hour"]
+}
+
+test "rain at a window's edge is still one run's, and may use its hours outside the window" {
+  expect timeline("fine+2..2 coarse+3..5", "rain", [2, 3, 4, 5, 6])
+    == ["not_chosen", "coarse 10", "fine 7", "coarse 10", "not_chosen"]
+}
+
+test "a gap is only blamed on the choice if some run could have given the value" {
+  expect timeline("fine", "wind", [3, 13]) == ["not_chosen", "no_hour"]
+  expect timeline("-coarse", "rain", [0, 2]) == ["no_hour", "not_chosen"]
+  expect timeline("other", "snow", [3]) == ["no_field"]
+}
+
+test "a choice lists its runs term by term, once each, whatever the windows" {
+  for (words, models) in [
+    ("", "fine coarse"),
+    ("coarse+99..99 * coarse", "coarse fine"),
+    ("asof=1970-01-01T02Z", "fine coarse"),
+    ("fine coarse asof=1970-01-01T01Z", "coarse"),
+    ("-fine@1970-01-01T02Z -coarse@1970-01-01T02Z", "coarse"),
+    ("fin fine@1970-01-01T00Z", ""),
+  ] {
+    expect fine_and_coarse().chosen_runs(choice_of(words)).map(id => Text(id.model)).join(" ")
+      == models
+  }
 }
