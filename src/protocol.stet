@@ -1,5 +1,6 @@
 // Parses a line into a request.
 import ./arguments { Positive }
+import ./choices { Choice }
 import ./declaration { Declaration, Name, RunId }
 import ./hours { Lead }
 import ./rejection { Rejection }
@@ -21,12 +22,13 @@ pub type ProducerRequest =
 pub type ReaderRequest =
   | pin
   | unpin
+  | use(Choice)
   | open(Query)
   | fetch(cursor: Positive, max_rows: Positive)
   | close(cursor: Positive)
 
 pub fn parse(line: [u8]) -> Request {
-  (command, rest) = (line.utf8() else fail Rejection.unknown_command).cut(' ')
+  (command, rest) = as_text(line).cut(' ')
   text = rest else ""
   match command {
     "AUTH" => :sign_in(only_word(text))
@@ -39,12 +41,19 @@ pub fn parse(line: [u8]) -> Request {
     "LOADS" => without_arguments(text, :produce(:list_loads))
     "PIN" => without_arguments(text, :consult(:pin))
     "UNPIN" => without_arguments(text, :consult(:unpin))
+    "USE" => :consult(:use(arguments.choice(text) else fail Rejection.bad_choice))
     "POINT" => :consult(:open(parse_point(text)))
     "ROUTE" => :consult(:open(parse_route(text)))
     "FETCH" => :consult(parse_fetch(text))
     "CLOSE" => :consult(:close(positive(only_word(text))))
     else => fail Rejection.unknown_command
   }
+}
+
+// However malformed a choice is, it mustn't cost a reader its connection.
+fn as_text(line: [u8]) -> Str {
+  line.utf8()
+    else fail if line.starts_with("USE ") { Rejection.bad_choice } else { :unknown_command }
 }
 
 fn parse_begin(text: Str) -> ProducerRequest {

@@ -6,6 +6,7 @@ const requests: List<Text> = [
   "POINT temp,rain 51.5,-0.1 2027-01-07T06Z..2027-01-08T06Z",
   "ROUTE temp 50,0@2027-01-07T06:30Z 51,1@2027-01-07T08Z",
   "FETCH 1 24",
+  "USE ukv+3..36 glob * -ukv@2027-01-07T00Z asof=2027-01-07T06Z",
 ]
 
 test "a malformed request is told which part is wrong" {
@@ -29,6 +30,11 @@ test "a malformed request is told which part is wrong" {
   ] {
     expect rejection_of(line) == reason
   }
+}
+
+test "a line that isn't UTF-8 is a bad choice after USE, and otherwise isn't a command" {
+  expect rejection_of(concat(["USE m", [0xe9], "t"])) == :bad_choice
+  expect rejection_of(concat([each("USE", "POINT "), [0xe9]])) == :unknown_command
 }
 
 fn rejection_of(line: [u8]) -> Rejection? {

@@ -1,5 +1,6 @@
-// One connection's pinned runs, and the cursors that are open on them.
+// One connection's pinned runs, its choice among them, and the cursors that are open on them.
 import cores
+import ./choices { Choice }
 import ./declaration { Fields }
 import ./rejection { Rejection }
 import ./runs { Run }
@@ -11,8 +12,14 @@ const pin_lifetime = 15m
 const max_cursors = 8
 const max_rows_per_fetch = 240
 
-// A cursor ends with its pin, so it never sees another set of runs.
-type Pin { lineup: Lineup, ends: MonotonicTime, cursors: Map<Int, Cursor> = Map() }
+// A cursor ends with its pin, so it never sees another set of runs. `choice` is for the cursors
+// that are still to be opened, and each keeps its own copy.
+type Pin {
+  lineup: Lineup,
+  ends: MonotonicTime,
+  choice: Choice = choices.everything,
+  cursors: Map<Int, Cursor> = Map(),
+}
   claim every _, cursor in @cursors { cursor.next_hour() <= cursor.query.last }
 
 // Ids are never used twice, so an ended cursor's id can't fetch from a later one.
@@ -56,6 +63,13 @@ pub fn Reader.pin_runs(edit self, available: [Frozen<Run>], now: MonotonicTime) 
   names
 }
 
+// Returns the names of the runs that the choice has a term for.
+pub fn Reader.choose(edit self, take choice: Choice) -> List<Text> {
+  edit pin = @pin else fail Rejection.no_pin
+  pin.choice = choice
+  pin.lineup.chosen_runs(pin.choice).map(id => id.text())
+}
+
 pub fn Reader.pin_end(self) -> MonotonicTime? { @pin?.ends }
 
 pub fn Reader.unpin(edit self) { @pin = none }
@@ -87,7 +101,7 @@ pub fn Reader.open(edit self, take query: Query) -> Opened {
   edit pin = @pin else fail Rejection.no_pin
   if pin.cursors.size >= max_cursors { fail Rejection.too_many_cursors }
   @last_cursor_id += 1
-  cursor = Cursor(query)
+  cursor = Cursor(query, pin.choice)
   opened = Opened { id: @last_cursor_id, hour_count: cursor.hours_left() }
   pin.cursors[opened.id] = cursor
   opened
@@ -111,7 +125,7 @@ pub fn Reader.fetch(edit self, id: Int, max_rows: Int) -> Batch {
       and result.rows.size >= 1
       and result.rows.size == min(min(max_rows, max_rows_per_fetch), hours_left)
       and every i, row in result.rows {
-        row.hour == was.next_hour() + i and answers(row, was.query, lineup)
+        row.hour == was.next_hour() + i and answers(row, was.query, was.choice, lineup)
       }
   }
 

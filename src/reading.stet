@@ -34,6 +34,7 @@ pub fn respond(edit reader: Reader, request: ReaderRequest) -> Text {
       reader.unpin()
       "OK"
     }
+    :use(choice) => replies.listing(reader.choose(choice))
     :open(query) => {
       opened = reader.open(query)
       "OK {opened.id} {opened.hour_count}"

@@ -11,7 +11,8 @@ pub type Rejection =
   | bad_fields
   | bad_value
   | bad_place
-  | bad_route  // A waypoint is malformed, or isn't later than the one before.
+  | bad_route   // A waypoint is malformed, or isn't later than the one before.
+  | bad_choice  // A word is malformed, or there are too many, or two are an `asof`.
   | no_run
   | not_yours   // Another producer began the run, or has its model's name.
   | conflict    // The run was begun with a different declaration.

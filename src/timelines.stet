@@ -1,4 +1,5 @@
 // Cursors, which give a timeline a few hours at a time. A row is only worked out when it's fetched.
+import ./choices { Choice }
 import ./declaration { Fields }
 import ./grid { Place }
 import ./hours { Hour }
@@ -11,13 +12,17 @@ pub data Query { fields: Fields, route: Route, first: Hour, last: Hour } where f
 // There's a reading for each of the query's fields, in the same order.
 pub data Row { hour: Hour, place: Place, readings: List<Reading> }
 
-pub type Cursor { pub readonly query: Query, pub readonly fetched: Size = 0 }
+pub type Cursor {
+  pub readonly query: Query,
+  pub readonly choice: Choice,
+  pub readonly fetched: Size = 0,
+}
   claim @query.first + @fetched <= @query.last + 1
 
-pub fn Cursor.new(take query: Query) -> Cursor {
-  claim result.query == query and result.fetched == 0
+pub fn Cursor.new(take query: Query, take choice: Choice) -> Cursor {
+  claim result.query == query and result.choice == choice and result.fetched == 0
 
-  Cursor { query }
+  Cursor { query, choice }
 }
 
 pub spec fn Cursor.next_hour(self) -> Int { @query.first + @fetched }
@@ -26,26 +31,25 @@ pub fn Cursor.hours_left(self) -> Int { @query.last + 1 - @query.first - @fetche
 
 pub fn Cursor.fetch(edit self, lineup: Lineup, max_rows: Size) -> List<Row> {
   // It goes on from where the last fetch stopped, and stops short only after the last hour.
-  claim @query == old @query and @fetched == old @fetched + result.size
+  claim @query == old @query and @choice == old @choice and @fetched == old @fetched + result.size
   claim result.size == min(max_rows, @query.last + 1 - @query.first - old @fetched)
   claim every i, row in result { row.hour == @query.first + old @fetched + i }
-  claim every row in result { answers(row, @query, lineup) }
+  claim every row in result { answers(row, @query, @choice, lineup) }
 
   start = @query.first + @fetched
-  rows = List.filled_by(min(max_rows, @hours_left()), i => row_at(@query, lineup, start + i))
+  rows =
+    List.filled_by(min(max_rows, @hours_left()), i => row_at(@query, @choice, lineup, start + i))
   @fetched += rows.size
   rows
 }
 
-pub spec fn answers(row: Row, query: Query, lineup: Lineup) -> Bool {
+pub spec fn answers(row: Row, query: Query, choice: Choice, lineup: Lineup) -> Bool {
   row.place == place_at(query.route, row.hour)
     and row.readings.size == query.fields.size
-    and every f, field in query.fields {
-      row.readings[f] == lineup.reading(field, row.place, row.hour)
-    }
+    and row.readings == lineup.readings(choice, query.fields, row.place, row.hour)
 }
 
-fn row_at(query: Query, lineup: Lineup, hour: Hour) -> Row {
+fn row_at(query: Query, choice: Choice, lineup: Lineup, hour: Hour) -> Row {
   place = place_at(query.route, hour)
-  Row { hour, place, readings: query.fields.map(field => lineup.reading(field, place, hour)) }
+  Row { hour, place, readings: lineup.readings(choice, query.fields, place, hour) }
 }

@@ -13,7 +13,7 @@ test "however it's fetched, a timeline has each hour once, with the same reading
     last: 22,
   }
 
-  var at_once = Cursor(query), in_parts = Cursor(query), rows = List<Row>()
+  var at_once = Cursor(query, choices.everything), in_parts = copy at_once, rows = List<Row>()
   for size in sizes { rows += in_parts.fetch(lineup, size % 8) }
 
   rows += in_parts.fetch(lineup, 20)

@@ -11,6 +11,7 @@ REQUESTS = [
     "LOADS",
     "PIN",
     "UNPIN",
+    f"USE m+0..3 -{RUN} asof=2027-01-07T00Z",
     "POINT temp 0,0 2027-01-07T00Z",
     "ROUTE temp 0,0@2027-01-07T00Z",
     "FETCH 1 1",
