@@ -763,17 +763,25 @@ type ZeroOrOne = Int where 0 <= it <= 1
 type Write = begin | put(lead: ZeroOrOne, value: u8) | commit | abort | drop
 type RowCount = Int where 1 <= it <= 4
 
+// Each tries these runs in order, as far as that lead.
+table TinyChoice | words: Str      | tried: [TinyRun]         | last_lead: Int {
+  all            | ""              | [:rerun, :newer, :older] | 1
+  older_first    | "older *"       | [:rerun, :older, :newer] | 1
+  first_hours    | "*+0..0 -newer" | [:rerun, :older]         | 0
+}
+
 // `age` is 0 for the latest cursor, and 1 for the one before it.
-type Read = pin | open | fetch(age: ZeroOrOne, RowCount)
+type Read = pin | choose(TinyChoice) | open | fetch(age: ZeroOrOne, RowCount)
 type Action = write(Producer, TinyRun, Write) | read(Read) | power_cut
 type Actions = List<Action> where it.size <= 30
 
 data ModelRun { owner: Producer, values: Map<Int, u8> = Map(), is_committed: Bool = false }
 
-// `cursors` has the next hour of each open cursor, by its id.
+// `cursors` has the next hour and the choice of each open cursor, by its id.
 data ModelReader {
   pinned: Map<TinyRun, ModelRun>? = none,
-  cursors: Map<Int, Int> = Map(),
+  choice: TinyChoice = :all,
+  cursors: Map<Int, (Int, TinyChoice)> = Map(),
   last_id: Int = 0,
 }
 
@@ -816,22 +824,27 @@ fn model_write(
   "OK"
 }
 
-fn committed_runs(runs: Map<TinyRun, ModelRun>) -> List<TinyRun> {
-  [TinyRun.rerun, :newer, :older].filter(name => runs.get(name)?.is_committed == true)
+fn committed_runs(runs: Map<TinyRun, ModelRun>, choice: TinyChoice = :all) -> List<TinyRun> {
+  choice.tried.filter(name => runs.get(name)?.is_committed == true)
 }
 
-fn model_row(pinned: Map<TinyRun, ModelRun>, hour: Int) -> Text {
+fn model_row(pinned: Map<TinyRun, ModelRun>, choice: TinyChoice, hour: Int) -> Text {
   start = "2027-01-07T0{hour}Z 0,0 temp="
-  for name in committed_runs(pinned) {
+  for name in committed_runs(pinned, choice) {
     lead = hour - name.issued
+    if lead > choice.last_lead { continue }
     if pinned[name].values.get(lead) is some(value) { return "{start}{value}:{name.id}+{lead}" }
+  }
+
+  if committed_runs(pinned).any(name => pinned[name].values.has(hour - name.issued)) {
+    return "{start}gap:not_chosen"
   }
 
   "{start}gap:{if committed_runs(pinned).is_empty() { "no_field" } else { "no_hour" }}"
 }
 
-fn pin_reply(runs: Map<TinyRun, ModelRun>) -> Text {
-  names = committed_runs(runs)
+fn runs_reply(runs: Map<TinyRun, ModelRun>, choice: TinyChoice = :all) -> Text {
+  names = committed_runs(runs, choice)
   "OK {names.size}{names.map(name => "\n{name.id}").join("")}"
 }
 
@@ -840,9 +853,11 @@ fn ModelReader.read(edit self, runs: Map<TinyRun, ModelRun>, read: Read) -> (Tex
   match read {
     :pin => {
       @pinned = runs
+      @choice = :all
       @cursors.clear()
-      ("PIN", pin_reply(runs))
+      ("PIN", runs_reply(runs))
     }
+    :choose(choice) => ("USE {choice.words}", @choose(choice))
     :open => ("POINT temp 0,0 2027-01-07T00Z..2027-01-07T03Z", @open())
     :fetch(age, count) => {
       id = max(@last_id - age, 1)
@@ -851,20 +866,26 @@ fn ModelReader.read(edit self, runs: Map<TinyRun, ModelRun>, read: Read) -> (Tex
   }
 }
 
+fn ModelReader.choose(edit self, choice: TinyChoice) -> Text {
+  pinned = @pinned else return "ERR no_pin"
+  @choice = choice
+  runs_reply(pinned, choice)
+}
+
 fn ModelReader.open(edit self) -> Text {
   if @pinned is none { return "ERR no_pin" }
   if @cursors.size == 8 { return "ERR too_many_cursors" }
   @last_id += 1
-  @cursors[@last_id] = 0
+  @cursors[@last_id] = (0, @choice)
   "OK {@last_id} 4"
 }
 
 fn ModelReader.fetch(edit self, id: Int, count: Int) -> Text {
   pinned = @pinned else return "ERR no_pin"
-  first = @cursors.swap_remove(id) else return "ERR no_cursor"
+  (first, choice) = @cursors.swap_remove(id) else return "ERR no_cursor"
   end = min(first + count, 4)
-  if end < 4 { @cursors[id] = end }
-  rows = List.filled_by(end - first, i => model_row(pinned, first + i))
+  if end < 4 { @cursors[id] = (end, choice) }
+  rows = List.filled_by(end - first, i => model_row(pinned, choice, first + i))
   "OK {rows.size} {if end < 4 { "more" } else { "done" }}\n{rows.join("\n")}"
 }
 
@@ -882,11 +903,13 @@ const opening: List<Action> = [
   :read(:open),
 ]
 
-// Both producers try for a model's name. The reader finishes its cursor, and then reads what they
-// have left.
+// Both producers try for a model's name. The reader finishes its cursor, reads with its latest
+// choice, and then reads what they have left.
 const closing: List<Action> = [
   :write(:bo, :rerun, :begin),
   :write(:ann, :rerun, :begin),
+  :read(:fetch(0, 4)),
+  :read(:open),
   :read(:fetch(0, 4)),
   :read(:pin),
   :read(:open),
@@ -915,7 +938,7 @@ test "two producers and a reader get the replies that a plain model gives" (acti
         }
       }
 
-      expect send("onlooker of {connection}", "PIN") == pin_reply(runs)
+      expect send("onlooker of {connection}", "PIN") == runs_reply(runs)
     }
   })
 }

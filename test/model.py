@@ -1,5 +1,5 @@
 #!/usr/bin/env python3
-"""Loads random overlapping runs, and compares timelines with a slow model in exact fractions."""
+"""Loads random overlapping runs, and compares timelines and choices with a slow model in exact fractions."""
 import collections
 import datetime
 import itertools
@@ -69,16 +69,58 @@ class Run:
             return sum(self.values[field, t, (y, x)] * a * b * c for (t, a), (y, b), (x, c) in corners), set(times)
 
 
-def expected(runs, field, lat, lon, hour):
+class Choice:
+    """Each term is a name, and a range of leads or None."""
+
+    def __init__(self, terms=(), excluded=(), as_of=None):
+        self.terms, self.excluded, self.as_of = terms, excluded, as_of
+
+    def request(self):
+        words = [f"{name}+{window[0]}..{window[-1]}" if window else name for name, window in self.terms]
+        others = [f"-{name}" for name in self.excluded]
+        if self.as_of is not None:
+            others.append(f"asof={time_text(self.as_of)}")
+        for word in others:
+            words.insert(rng.randint(0, len(words)), word)
+        return " ".join(["USE", *words])
+
+    def tries(self, runs):
+        """Yields each term's runs in turn, with its window."""
+        for name, window in self.terms or [("*", None)]:
+            for run in sorted(runs, key=lambda run: (math.prod(run.steps), -run.issued, run.model)):
+                is_too_new = self.as_of is not None and run.issued > self.as_of
+                is_excluded = run.model in self.excluded or run.name in self.excluded
+                if name in ["*", run.model, run.name] and not is_too_new and not is_excluded:
+                    yield run, window
+
+
+def random_choice():
+    def name():
+        model = rng.choice("abcd")
+        return rng.choice([model, f"{model}@{time_text(rng.choice([0, 3, 6]))}"])
+
+    def term():
+        first = rng.randint(0, 13)
+        return rng.choice(["*", name(), name()]), rng.choice([None, range(first, first + rng.randint(1, 6))])
+
+    terms = [term() for _ in range(rng.choice([0, 1, 2, 3, 5, 13]))]
+    return Choice(terms, [name() for _ in range(rng.randint(0, 2))], rng.choice([None, None, rng.randint(-1, 6)]))
+
+
+def expected(runs, choice, field, lat, lon, hour):
     """Returns the value and its source, or None and the reason for the gap."""
     with_field = [run for run in runs if field in run.fields]
     nearby = [run for run in with_field if run.reaches(lat, lon)]
-    for run in sorted(nearby, key=lambda run: (math.prod(run.steps), -run.issued, run.model)):
+    answers = {}
+    for run in nearby:
         now = run.value(field, lat, lon, hour)
         before = run.value(field, lat, lon, hour - 1) if field == "rain" else (0, set())
         if now and before:
-            return now[0] - before[0], f"{run.name}+" + "..".join(map(str, sorted(now[1] | before[1])))
-    return None, "no_hour" if nearby else "no_area" if with_field else "no_field"
+            answers[run] = now[0] - before[0], f"{run.name}+" + "..".join(map(str, sorted(now[1] | before[1])))
+    for run, window in choice.tries(answers):
+        if window is None or hour - run.issued in window:
+            return answers[run]
+    return None, "not_chosen" if answers else "no_hour" if nearby else "no_area" if with_field else "no_field"
 
 
 def along(waypoints, hour):
@@ -87,7 +129,7 @@ def along(waypoints, hour):
     return [sum(waypoints[time][axis] * share for time, share in shares) for axis in range(2)]
 
 
-def check_timeline(reader, runs, meridian, seen):
+def check_timeline(reader, runs, choice, meridian, seen):
     # Legs last a power of two of quarter hours, so that every position is exact in millionths.
     times = itertools.accumulate([rng.randint(-8, 60)] + rng.choices([1, 2, 4, 8, 16], k=rng.randint(0, 5)))
     waypoints = {
@@ -112,7 +154,7 @@ def check_timeline(reader, runs, meridian, seen):
         assert [cell.split("=")[0] for cell in cells] == FIELDS, (query, row)
         for field, cell in zip(FIELDS, cells):
             amount, source = cell.split("=")[1].split(":")
-            exact, exact_source = expected(runs, field, lat, lon, hour)
+            exact, exact_source = expected(runs, choice, field, lat, lon, hour)
             assert source == exact_source and (amount == "gap") == (exact is None), (query, row, exact_source)
             seen[source if exact is None else field] += 1
             if exact is not None:
@@ -124,7 +166,8 @@ def check_timeline(reader, runs, meridian, seen):
 
 def main():
     start()
-    producer, reader, seen = Client(is_producer=True), Client(), collections.Counter()
+    producer, reader = Client(is_producer=True), Client()
+    seen, seen_with_choice = collections.Counter(), collections.Counter()
     for meridian in [0, 180] * 15:
         ids = rng.sample(list(itertools.product("abc", [0, 3, 6])), rng.randint(2, 9))
         uncommitted, *runs = [Run(model, issued, meridian) for model, issued in ids]
@@ -139,11 +182,17 @@ def main():
         for run in runs:
             producer.ask(f"DROP {run.name}")
         for _ in range(40):
-            check_timeline(reader, runs, meridian, seen)
+            check_timeline(reader, runs, Choice(), meridian, seen)
+        for _ in range(80):
+            choice = random_choice()
+            listed = dict.fromkeys(run.name for run, _ in choice.tries(runs))
+            assert reader.listing(request := choice.request()) == ([], list(listed)), request
+            check_timeline(reader, runs, choice, meridian, seen_with_choice)
         producer.ask(f"DROP {uncommitted.name}")
 
-    assert len(seen) == 6 and min(seen.values()) >= 100, f"some outcomes were hardly tried: {seen}"
-    print(dict(seen))
+    for outcomes, count in [(seen, 6), (seen_with_choice, 7)]:
+        assert len(outcomes) == count and min(outcomes.values()) >= 100, f"some were hardly tried: {outcomes}"
+        print(dict(outcomes))
 
 
 main()
