@@ -19,15 +19,41 @@ pub const everything: Choice = Choice {
   as_of: none,
 }
 
+spec fn names(selector: Selector, id: RunId) -> Bool {
+  selector is :every_run or selector == :model(id.model) or selector == :run(id)
+}
+
+// The term at this position matches the run, and the run isn't left out.
+pub spec fn Choice.selects(self, term: Int, id: RunId) -> Bool {
+  0 <= term < @terms.size
+    and names(@terms[term].selector, id)
+    and (every selector in @excluded { not names(selector, id) })
+    and if @as_of is some(latest) { id.issued <= latest }
+}
+
+// That term lets the run give values for this hour's row.
+pub spec fn Choice.allows(self, term: Int, id: RunId, hour: Hour) -> Bool {
+  @selects(term, id)
+    and if @terms[term].window is some(window) {
+      id.issued + window.first <= hour <= id.issued + window.last
+    }
+}
+
 // Returns the position of the first term that matches the run, whatever its window, or none if the
 // run is left out.
 pub fn Choice.first_term(self, id: RunId) -> Size? {
+  claim if result is some(first) { @selects(first, id) }
+  claim every earlier in 0..(result else @terms.size) { not @selects(earlier, id) }
+
   if @leaves_out(id) { return none }
   @terms.find_where(term => term.selector.matches(id))
 }
 
 // Like `first_term`, but the run's own hour has to be in the term's window too.
 pub fn Choice.first_term_at(self, id: RunId, hour: Hour) -> Size? {
+  claim if result is some(first) { @allows(first, id, hour) }
+  claim every earlier in 0..(result else @terms.size) { not @allows(earlier, id, hour) }
+
   if @leaves_out(id) { return none }
   @terms.find_where(term => term.has_lead(hour - id.issued) and term.selector.matches(id))
 }

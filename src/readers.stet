@@ -67,7 +67,7 @@ pub fn Reader.pin_runs(edit self, available: [Frozen<Run>], now: MonotonicTime) 
 pub fn Reader.choose(edit self, take choice: Choice) -> List<Text> {
   edit pin = @pin else fail Rejection.no_pin
   pin.choice = choice
-  pin.lineup.chosen_runs(pin.choice).map(id => id.text())
+  pin.lineup.chosen_runs(pin.choice).map(run => run.id.text())
 }
 
 pub fn Reader.pin_end(self) -> MonotonicTime? { @pin?.ends }
@@ -133,7 +133,10 @@ pub fn Reader.fetch(edit self, id: Int, max_rows: Int) -> Batch {
   claim if succeeds and (old self).cursor(id) is some(was) {
     reached = was.next_hour() + result.rows.size
     result.is_last == (reached == was.query.last + 1) and match @cursor(id) {
-      some(now) => not result.is_last and now.query == was.query and now.next_hour() == reached
+      some(now) => not result.is_last
+        and now.query == was.query
+        and now.choice == was.choice
+        and now.next_hour() == reached
       none => result.is_last
     }
   }

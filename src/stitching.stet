@@ -4,7 +4,7 @@ import ./declaration { Fields, Name, RunId }
 import ./grid { Place }
 import ./hours { Hour }
 import ./runs { Run }
-import ./sampling { Sample, covers, sample }
+import ./sampling { Sample, covers, is_share_of_rain, sample }
 
 // The more detailed run is preferred, then the newer, and then the one whose model's name is first.
 pub spec fn is_preferred(run: Run, other: Run) -> Bool {
@@ -32,18 +32,47 @@ pub fn Lineup.new(available: [Frozen<Run>]) -> Lineup {
 }
 
 // The runs that a choice has a term for, whatever the windows. They come term by term, once each.
-pub fn Lineup.chosen_runs(self, choice: Choice) -> List<RunId> {
+pub fn Lineup.chosen_runs(self, choice: Choice) -> List<Frozen<Run>> {
+  claim every run in result { @runs.has(run) and choice.first_term(run.id) is not none }
+  claim every run in @runs { choice.first_term(run.id) is none or result.has(run) }
+  claim every later in 0..result.size {
+    every earlier in 0..later {
+      (run, next) = (result[earlier], result[later])
+      choice.first_term(run.id) is some(term)
+        and choice.first_term(next.id) is some(next_term)
+        and (term < next_term or (term == next_term and not is_preferred(next.value, run.value)))
+    }
+  }
+
   @ranked(choice, id => choice.first_term(id))
     .filter(entry => entry.term < choice.terms.size)
-    .map(entry => @runs[entry.position].id)
+    .map(entry => @runs[entry.position])
 }
 
 // A run's position in its lineup, and its first term's in a choice. If it has no term, that's the
 // number of terms.
 data Ranked { position: Size, term: Size }
 
-// Has each run once, in the order of their terms, and then in the lineup's.
+// It has each run once, in the order of their terms, and then in the lineup's.
+spec fn Lineup.is_ranking(self, ranking: [Ranked]) -> Bool {
+  (every entry in ranking { entry.position < @runs.size })
+    and (every position in 0..@runs.size {
+      any entry in ranking { entry.position == position }
+    })
+    and every later in 0..ranking.size {
+      every earlier in 0..later {
+        (entry, next) = (ranking[earlier], ranking[later])
+        entry.term < next.term or (entry.term == next.term and entry.position < next.position)
+      }
+    }
+}
+
 fn Lineup.ranked(self, choice: Choice, term_of: pure fn(RunId) -> Size?) -> List<Ranked> {
+  claim @is_ranking(result)
+  claim every entry in result {
+    entry.term == (term_of(@runs[entry.position].id) else choice.terms.size)
+  }
+
   var ranking = List.filled_by(@runs.size, position => {
     Ranked { position, term: term_of(@runs[position].id) else choice.terms.size }
   })
@@ -60,6 +89,51 @@ pub type Gap =
 
 pub type Reading = value(source: RunId, Sample) | gap(Gap)
 
+// The choice allows this run at this hour, and puts no run before it that could give the value.
+spec fn Lineup.is_first_choice(
+  self,
+  run: Run,
+  choice: Choice,
+  field: Name,
+  place: Place,
+  hour: Hour,
+) -> Bool {
+  any term in 0..choice.terms.size {
+    choice.allows(term, run.id, hour) and every other in @runs {
+      every other_term in 0..=term {
+        if choice.allows(other_term, other.id, hour) and covers(other.value, field, place, hour) {
+          other_term == term and not is_preferred(other.value, run)
+        }
+      }
+    }
+  }
+}
+
+pub spec fn Lineup.follows_choice(
+  self,
+  reading: Reading,
+  choice: Choice,
+  field: Name,
+  place: Place,
+  hour: Hour,
+) -> Bool {
+  is_covered = any run in @runs { covers(run.value, field, place, hour) }
+  match reading {
+    // `sample` knows nothing of the choice or the other runs.
+    :value(source, found) => any run in @runs {
+      run.id == source
+        and sample(run.value, field, place, hour) == found
+        and @is_first_choice(run.value, choice, field, place, hour)
+    }
+    :gap(:not_chosen) => is_covered and every run in @runs {
+      every term in 0..choice.terms.size {
+        not (choice.allows(term, run.id, hour) and covers(run.value, field, place, hour))
+      }
+    }
+    :gap(gap) => not is_covered and @is_true_reason(gap, field, place)
+  }
+}
+
 // Returns a reading for each field, in the same order.
 pub fn Lineup.readings(
   self,
@@ -68,6 +142,18 @@ pub fn Lineup.readings(
   place: Place,
   hour: Hour,
 ) -> List<Reading> {
+  claim result.size == fields.size
+  claim every f, field in fields { @follows_choice(result[f], choice, field, place, hour) }
+
+  // Wherever a window ends, an hour's rain is a share of the rise in one run's own total.
+  claim every f, field in fields {
+    if field == runs.rain and result[f] is :value(source, found) {
+      found.amount >= 0 and any run in @runs {
+        run.id == source and is_share_of_rain(found, run.value, place, hour - source.issued)
+      }
+    }
+  }
+
   // Ranking looks at every run, though the first few usually give all of a row.
   if choice == choices.everything { return fields.map(field => @reading(field, place, hour)) }
 
@@ -84,9 +170,34 @@ fn Lineup.chosen_reading(
   place: Place,
   hour: Hour,
 ) -> Reading {
-  for entry in ranking {
+  proved require @is_ranking(ranking)
+  proved require every entry in ranking {
+    entry.term == (choice.first_term_at(@runs[entry.position].id, hour) else choice.terms.size)
+  }
+
+  claim @follows_choice(result, choice, field, place, hour)
+
+  for done, entry in ranking {
+    invariant every tried in ranking[..done] {
+      not covers(@runs[tried.position].value, field, place, hour)
+    }
+
     run = @runs[entry.position]
     found = sample(run.value, field, place, hour) else continue
+
+    // Any other run that could give the value comes later in the ranking.
+    prove every position, other in @runs {
+      if covers(other.value, field, place, hour) {
+        term = choice.first_term_at(other.id, hour) else choice.terms.size
+        entry.term < term or (entry.term == term and entry.position <= position)
+      }
+    }
+
+    prove if entry.term < choice.terms.size {
+      choice.allows(entry.term, run.id, hour)
+        and @is_first_choice(run.value, choice, field, place, hour)
+    }
+
     return if entry.term < choice.terms.size { :value(run.id, found) } else { :gap(:not_chosen) }
   }
 

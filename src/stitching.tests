@@ -83,7 +83,7 @@ test "a choice lists its runs term by term, once each, whatever the windows" {
     ("-fine@1970-01-01T02Z -coarse@1970-01-01T02Z", "coarse"),
     ("fin fine@1970-01-01T00Z", ""),
   ] {
-    expect fine_and_coarse().chosen_runs(choice_of(words)).map(id => Text(id.model)).join(" ")
+    expect fine_and_coarse().chosen_runs(choice_of(words)).map(run => Text(run.id.model)).join(" ")
       == models
   }
 }
