@@ -28,7 +28,8 @@ pub type Reader { pin: Pin?, last_cursor_id: Size }
     every id, _ in pin.cursors { id <= @last_cursor_id }
   }
   claim every method except [pin_runs] { @keeps_runs_of(old self) }
-  // Only a fetch moves a cursor.
+  claim every method except [pin_runs, choose] { @keeps_choice_of(old self) }
+  // Only a fetch moves a cursor, and a later choice doesn't reach it.
   claim every method except [fetch] {
     every id: Int {
       if (old self).cursor(id) is some(was) and @cursor(id) is some(now) { now == was }
@@ -40,6 +41,12 @@ pub spec fn Reader.lineup(self) -> Lineup? { @pin?.lineup }
 // A pin may have ended, but its runs haven't changed, and no other pin has begun.
 pub spec fn Reader.keeps_runs_of(self, was: Reader) -> Bool {
   @lineup() is none or @lineup() == was.lineup()
+}
+
+pub spec fn Reader.choice(self) -> Choice? { @pin?.choice }
+
+pub spec fn Reader.keeps_choice_of(self, was: Reader) -> Bool {
+  @choice() is none or @choice() == was.choice()
 }
 
 pub spec fn Reader.cursor(self, id: Int) -> Cursor? { (try @pin).cursors.get(id) }
@@ -54,6 +61,7 @@ pub fn Reader.new() -> Reader { Reader { pin: none, last_cursor_id: 0 } }
 pub fn Reader.pin_runs(edit self, available: [Frozen<Run>], now: MonotonicTime) -> List<Text> {
   claim @pin is some(pin)
     and is_permutation(pin.lineup.runs, available)
+    and pin.choice == choices.everything
     and pin.cursors.is_empty()
     and pin.ends == now + pin_lifetime
 
@@ -65,6 +73,13 @@ pub fn Reader.pin_runs(edit self, available: [Frozen<Run>], now: MonotonicTime) 
 
 // Returns the names of the runs that the choice has a term for.
 pub fn Reader.choose(edit self, take choice: Choice) -> List<Text> {
+  // It replaces the whole choice, and leaves the pin's runs, its end and its cursors alone.
+  claim if old @pin is some(was) {
+    succeeds and @pin is some(now) and identical(now, Pin { ..was, choice })
+  } else {
+    fails :no_pin and identical(self, old self)
+  }
+
   edit pin = @pin else fail Rejection.no_pin
   pin.choice = choice
   pin.lineup.chosen_runs(pin.choice).map(run => run.id.text())
@@ -92,6 +107,7 @@ pub fn Reader.open(edit self, take query: Query) -> Opened {
   claim if succeeds {
     @cursor(result.id) is some(cursor)
       and cursor.query == query
+      and cursor.choice == (old self).choice()
       and cursor.fetched == 0
       and result.hour_count == query.last + 1 - query.first
       and result.id > old @last_cursor_id

@@ -10,6 +10,10 @@ pub fn respond(edit reader: Reader, request: ReaderRequest) -> Text {
   claim never uses saved_state.Store except [pin]
   claim request is :pin or (pin never called and reader.keeps_runs_of(old reader))
 
+  // USE makes the choice that was asked for, and only it or PIN can replace that.
+  claim if succeeds and request is :use(choice) { reader.choice() == choice }
+  claim request is :pin | :use(_) or reader.keeps_choice_of(old reader)
+
   // A cursor is opened for just the fields, places and hours that were asked for.
   claim if succeeds and request is :open(query) {
     any Reader.open(_, _) returned opened {

@@ -87,6 +87,11 @@ fn Session.respond(edit self, socket: net.Conn, tokens: config.Tokens, line: [u8
   // Not even a producer's request on the same connection changes what's pinned.
   claim @reader.keeps_runs_of(old @reader) or protocol.parse returned :consult(:pin)
 
+  // A line that isn't a PIN or a well-formed USE leaves the choice as it was.
+  claim @reader.keeps_choice_of(old @reader)
+    or protocol.parse returned :consult(:pin)
+    or protocol.parse returned :consult(:use(_))
+
   // What's carried out is the request on this line.
   claim before producing.respond(_, request) {
     any protocol.parse(text) returned :produce(parsed) { text == line and parsed == request }
