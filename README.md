@@ -1,6 +1,6 @@
 # Stitched Forecast Cursors
 
-A TCP server that assembles hourly timelines, for a place or a timed route, from overlapping weather model runs. Producers load a run piece by piece and commit it. Readers pin the committed runs and fetch rows through a cursor, and every value names the run that it came from.
+A TCP server that assembles hourly timelines, for a place or a timed route, from overlapping weather model runs. Producers load a run piece by piece and commit it. Readers pin the committed runs, may choose among them, and fetch rows through a cursor, and every value names the run that it came from.
 
 ## Try it
 
@@ -68,6 +68,7 @@ A model's name belongs to a producer while it has any run of that model, open or
 | Readers send | Reply | |
 |-|-|-|
 | `PIN` | a listing of runs, preferred first | Fixes the runs for this connection, for 15 minutes. |
+| `USE ukv+3..36 glob * -ukv@2027-01-07T00Z asof=2027-01-07T06Z` | a listing of runs | Chooses among the pinned runs, for cursors that are opened later. See below. |
 | `POINT temp,rain 51.5,-0.1 2027-01-07T06Z..2027-01-08T06Z` | `OK cursor hours` | Both ends are included. |
 | `ROUTE temp,rain 50,0@2027-01-07T06:30Z 51,1@2027-01-07T08Z…` | `OK cursor hours` | Gives the whole hours that enclose the trip, each at the place reached by then. |
 | `FETCH cursor count` | `OK n more` or `OK n done`, and n rows | Gives up to `count` rows, and 240 at most. `done` closes the cursor. |
@@ -84,14 +85,55 @@ A row has an hour, a place, and one of these for each field:
 | `temp=gap:no_field` | No pinned run has the field. |
 | `temp=gap:no_area` | None of those that have it reach the place. |
 | `temp=gap:no_hour` | Some do, but not at this hour. |
+| `temp=gap:not_chosen` | Some pinned run could give the value, but the cursor's choice allows none that can. |
 
-Each value comes from the run with the smallest grid cells that can give it. Ties go to the latest issue, and then to the first model name.
+With no choice, each value comes from the run with the smallest grid cells that can give it. Ties go to the latest issue, and then to the first model name.
 
 The server holds up to 500 runs, each with up to 32 fields, 512 hours (none past hour 9,999) and 2 million grid points. A pin can have 8 open cursors. A line can have 64 KiB, or 32 MiB after `AUTH`.
 
 The server has a connection for each 4 MB of `STET_MEMORY`, as far as its limit on open files allows. Eight are kept for producers, or half if there are under sixteen, and producers may also take any other that's free. A connection is a producer's once it has sent a valid `AUTH`. While readers have all of their share, a first request other than `AUTH` gets `ERR busy`, and the connection is closed. Nobody who has been served is cut off to make room, but a connection that has sent nothing for five seconds is, and sooner if there are several.
 
 A flood of new connections, or requests that are stalled on purpose, may still delay a producer, who gets `ERR busy` and should try again. With only two or three connections free, a new silent one each second is enough. On a crowded server, one public address can have only half of the connections, so producers shouldn't share one with readers.
+
+## Choosing runs
+
+When the detailed model's feed is late, its two-day-old run is still preferred. Here it says dry, while today's global run says 2 mm an hour. The reader's `USE` takes only the first 36 hours of each `ukv` run, and then falls back on `glob`. Its requests are marked with `>`:
+
+```
+> PIN
+OK 2
+ukv@2027-01-05T00Z
+glob@2027-01-07T00Z
+> POINT rain 50,0 2027-01-07T02Z
+OK 1 1
+> FETCH 1 1
+OK 1 done
+2027-01-07T02Z 50,0 rain=0:ukv@2027-01-05T00Z+48..54
+> USE ukv+0..36 glob
+OK 2
+ukv@2027-01-05T00Z
+glob@2027-01-07T00Z
+> POINT rain 50,0 2027-01-07T02Z
+OK 2 1
+> FETCH 2 1
+OK 1 done
+2027-01-07T02Z 50,0 rain=2:glob@2027-01-07T00Z+0..3
+```
+
+`USE` takes up to 16 of these words, in any order. A name that matches no pinned run isn't an error, so the same choice can be sent every day.
+
+| Word | Meaning |
+|-|-|
+| `ukv`, `ukv@2027-01-07T00Z` or `*` | A *term*, which matches a model's runs, one run or every run. With no term, `*` is meant, so `USE` alone undoes a choice. |
+| `ukv+3..36` | Any term may end in a *window* of the run's own hours. Both ends are included, from 0 to 9999. |
+| `-ukv` or `-ukv@2027-01-07T00Z` | Leaves those runs out of every term. |
+| `asof=2027-01-07T06Z` | Leaves out every run issued after that hour. It may come once. |
+
+The reply lists the runs that a term matches and that aren't left out, whatever the windows. They come term by term, in `PIN`'s order within a term, and once each. A malformed choice gets `bad_choice`, even with no pin.
+
+For each value, the terms are tried from left to right, and each term's runs in `PIN`'s order. It comes from the first run that can give it and whose own hour, at that row, is in the term's window. The value is what that run would give if it were pinned alone, so interpolation and rain may draw on its hours outside the window. A gap's reason is judged over all of the pinned runs.
+
+A cursor keeps the choice that it was opened with, so one reader can compare models side by side. Each `USE` replaces the whole choice. It doesn't renew the pin or see anything since it, and a new `PIN` starts with `*`.
 
 ## What's proved
 
@@ -105,14 +147,16 @@ A flood of new connections, or requests that are stalled on purpose, may still d
 - The store's own checks accept exactly the `BEGIN`, `PUT`, `ABORT` and `DROP` requests that are valid. They refuse an owner's `COMMIT` only if a piece is missing, or if a rain total is negative or falls. Memory or the disk can still refuse any of them.
 
 **Values**
-- Each value is worked out from the one run that it names, and no preferred run covers that field, place and hour. There's a gap exactly when no pinned run does, and its reason is the true one.
+- Each value is worked out from the one run that it names, and is the same whatever the choice and the other runs. The cursor's choice allows that run at that hour, and no run that it puts earlier covers that field, place and hour. With no choice, that's any preferred run.
+- There's a gap exactly when no run that the choice allows covers them. It's `not_chosen` exactly when another pinned run does, and otherwise its reason is the true one for all of the pinned runs.
 - A run's value at a place comes from the grid points around it, across a global grid's seam too. It's within 0.001 of exact bilinear interpolation, and is never above its highest corner or below its lowest.
 - Between a run's hours, a value is the nearest thousandth to the line between the two hours that it names, and those are neighbors.
-- An hour's rain is an even share of the rise in that run's total, at the row's place, between the two neighboring hours that it names. It's never negative, and at one place a step's shares add up to exactly that rise.
+- An hour's rain is an even share of the rise in that run's total, at the row's place, between the two neighboring hours that it names, even at a window's edge. It's never negative, and at one place a step's shares add up to exactly that rise.
 - On a route, a row's place has covered the same share of its leg as the time has, to a millionth of a degree.
 
 **Reading**
-- A cursor is opened for the fields, places and hours in its request.
+- A cursor is opened for the fields, places and hours in its request, with the connection's choice at that time. Its rows follow that choice, whatever is chosen later.
+- `USE` replaces the choice with the one in its request, and leaves the pin's runs, its end and its cursors alone. `PIN` starts with `*`. No other request changes a pin's choice, and nor does a `USE` that's rejected.
 - `FETCH` gives each requested hour once and in order, with a value or a gap for each field, whatever the sizes of the fetches. It says `done` exactly at the last hour. A fetch that's rejected loses no hours, and no fetch moves another cursor.
 - `PIN` takes just the visible runs. No other request of a reader's looks at the store, and nothing but another `PIN` changes the runs that a connection's rows come from.
 
@@ -126,7 +170,9 @@ A flood of new connections, or requests that are stalled on purpose, may still d
 **Also checked at run time,** on every write, which is refused if it breaks one: a committed run never changes, a run is visible exactly while it's committed, a piece lasts no longer than its run, and a run keeps its producer and its declaration.
 
 **Only tested:**
-- Parsing, including the order of a piece's values and which hours a request asks for, and the text of replies. These are compared from end to end with a model in exact fractions (test/model.py), and with a model of two producers and a reader (src/main.tests).
+- Parsing, including the order of a piece's values, which hours a request asks for and the words of a choice, and the text of replies. These are compared from end to end with a model in exact fractions (test/model.py), and with a model of two producers and a reader (src/main.tests).
+- `USE`'s listing. It's proved that the right runs are found for it, in order, but only tested that the reply names them, once each.
+- That the largest choices take at most twice as long to fetch as no choice (test/largest_choice.py).
 - That confirmed writes survive crashes, power cuts and a full disk, and what happens when requests race.
 - `MISSING` and `LOADS`, that a pin lasts its 15 minutes, and the limits on lines, connections and memory.
 - That a seat is given back when its reader leaves or signs in, and that a producer really gets in past a crowd or silent connections, with no reader cut off (test/crowd.py, and a model of a crowd in src/main.tests).
