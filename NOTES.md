@@ -16,6 +16,8 @@ None.
 10. However many readers are connected, a producer can sign in and load a run, and no reader loses a pin or an hour for it.
 11. A choice never changes what a run says.
 12. Nothing that I choose later changes the rows of an open cursor.
+13. A wind speed that's worked out for me is never negative, and is the nearest thousandth to the square root of u² + v². Both components come from the one run that it names.
+14. Asking for `wind_speed` changes no other cell in my row.
 
 ## Other rules
 - The finest run is preferred, then the latest, so an old detailed run beats a new coarse one until it ends or its producer drops it, unless the reader chooses otherwise. A grid of one point or one row counts as having the step that it declares, which is 1° by default.
@@ -27,9 +29,12 @@ None.
 - A grid's step is a whole number of millionths of a degree, so a 1/12° grid has to be regridded.
 - A run gives no rain for its first declared hour, since it has no total from the hour before. That hour's rain comes from another run, or is a gap.
 - Every field but `rain` is interpolated as a plain number, so wind should be sent as components and not as a direction. The server knows no units, so producers have to agree on them.
+- A run has `wind_speed` if it declares it, or declares both `u` and `v`. One with a single component doesn't count, even for a gap's reason, so a `u` in one run and a `v` in another give `no_field`.
+- A speed's run is picked like any other value's, with no preference for a producer's own speeds. So where a preferred run has only `u`, a row's `u` and its `wind_speed` come from different runs.
+- A producer's own `wind_speed` is a plain field. It's interpolated as a number, and isn't checked against `u` and `v` or for its sign.
 - A piece has no way to mark a point as unknown.
 - Nothing is extrapolated past a grid's edge or a run's hours. A grid that goes all the way around the globe has no seam.
-- Values are rounded to thousandths at each stage of interpolation, so one may be 0.0015 from the exact answer, and an hour's rain 0.003. A step's hourly amounts of rain still add up to the rise in its total.
+- Values are rounded to thousandths at each stage of interpolation, so one may be 0.0015 from the exact answer, and an hour's rain or a wind speed 0.003. A step's hourly amounts of rain still add up to the rise in its total.
 - On a route, latitude and longitude each change at a steady rate, the short way around, and westward if it's a tie. That isn't a great circle, so a long leg needs more waypoints.
 - Before a route's first waypoint and after its last, the place is that waypoint. Waypoints have to be in order, at least a minute apart.
 - Rows give longitudes from -180 up to but not including 180.
