@@ -48,11 +48,28 @@ pub spec fn weighted_sum(start: Int, end: Int, along: Fraction) -> Int {
   start * (along.whole - along.part) + end * along.part
 }
 
+// The square root of x² + y², to the nearest thousandth. It may be too large for a Value.
+pub fn magnitude(x: Value, y: Value) -> Int {
+  square: Int = x * x + y * y
+  root = square.isqrt()
+
+  // (root + ½)² is root² + root + ¼, so there's never a tie.
+  if square > root * root + root { root + 1 } else { root }
+}
+
 expect blend(0, 10, Fraction { part: 1, whole: 3 }) == 3
 expect blend(-1, 0, Fraction { part: 1, whole: 2 }) == 0
 
 expect blend(-1_000_000_000, 1_000_000_000, Fraction { part: 270_000_000, whole: 360_000_000 })
   == 500_000_000
+
+expect magnitude(0, 0) == 0 and magnitude(each(3, -3), each(4, -4)) == 5
+expect magnitude(1, 1) == 1 and magnitude(2, 3) == 4
+expect magnitude(1_000_000_000, -1_000_000_000) == 1_414_213_562
+
+// These roots are just under and just over a half, by less than a float can show.
+expect magnitude(900_000_000, 30_000) == 900_000_000
+expect magnitude(899_999_999, 30_000) == 900_000_000
 
 expect parse("-1.5") == -1500 and parse("1000000") == 1_000_000_000
 expect parse(each("", "nan", "0.0001", "1000000.001", "-1000000.001")) is none
