@@ -1,14 +1,23 @@
 // What one run says of a field at a place and an hour. Nothing here is ever given two runs, so
-// their rain totals can't be mixed.
+// their rain totals can't be mixed, and nor can the components of their winds.
 import ./declaration { Leads, Name }
 import ./grid { Cell, Place }
 import ./hours { Hour, Lead }
 import ./runs { Run, is_whole, never_falls, rain }
-import ./values { Fraction, Piece, Value, blend }
+import ./values { Fraction, Piece, Value, blend, magnitude }
+
+// Unless a run declares this field, it's worked out from the run's `u` and `v`.
+pub const wind_speed = "wind_speed"
 
 // `amount` is in thousandths, and comes from the run's pieces at these two leads, which may be the
 // same.
 pub data Sample { amount: Int, first_lead: Lead, last_lead: Lead }
+
+// Whether the run has values of this field anywhere.
+pub fn has_field(run: Run, field: Name) -> Bool {
+  fields = run.declared.fields
+  fields.has(field) or (field == wind_speed and fields.has("u") and fields.has("v"))
+}
 
 // An hour's rain needs the total at its start too, so a run has none for its own first hour.
 pub spec fn covers(run: Run, field: Name, place: Place, hour: Hour) -> Bool {
@@ -83,7 +92,21 @@ pub fn sample(run: Run, field: Name, place: Place, hour: Hour) -> Sample? {
   leads = run.declared.leads
   lead = hour - run.id.issued
   if lead < leads[0] or lead > leads[leads.size - 1] { return none }
-  series = run.pieces[try run.declared.fields.find(field)]
+
+  fields = run.declared.fields
+  if fields.find(field) is some(position) { return sample_declared(run, position, place, lead) }
+  if field != wind_speed { return none }
+
+  u = try sample_declared(run, try fields.find("u"), place, lead)
+  v = try sample_declared(run, try fields.find("v"), place, lead)
+  Sample { ..u, amount: magnitude(Value(u.amount), Value(v.amount)) }
+}
+
+// `position` is a field's, in the run's declaration.
+fn sample_declared(run: Run, position: Size, place: Place, lead: Lead) -> Sample? {
+  field = run.declared.fields[position]
+  leads = run.declared.leads
+  series = run.pieces[position]
   cell = try run.declared.grid.locate(place)
 
   step = leads.partition_point(each => each < lead)

@@ -62,3 +62,33 @@ test "between grid points, a run's hours add up to the rise in its total there" 
     List.filled_by(9, hour => hour).filter_map(hour => sample(run, "rain", spot, hour)?.amount)
   expect amounts.size == 8 and amounts.sum() == totals[1] - totals[0]
 }
+
+// From hour 0 to hour 2 the wind reverses. Any other field goes from -10 to -30.
+fn reversing_wind(fields: Str) -> Frozen<Run> {
+  run_of("m@1970-01-01T00Z lat=0 lon=0 hours=0,2 fields={fields}", (field, lead, _) => {
+    match field {
+      "u" => 3000 * (1 - lead)
+      "v" => 4000 * (1 - lead)
+      else => -10 * (1 + lead)
+    }
+  })
+}
+
+test "the wind's components are interpolated before its speed is worked out" {
+  run = reversing_wind(each("u,v", "v,temp,u"))
+  expect [0, 1, 2, 3].filter_map(hour => sample(run, wind_speed, place(0, 0), hour)) == [
+    Sample { amount: 5000, first_lead: 0, last_lead: 0 },
+    Sample { amount: 0, first_lead: 0, last_lead: 2 },
+    Sample { amount: 5000, first_lead: 2, last_lead: 2 },
+  ]
+}
+
+test "a run's own speed is a plain field, even beside the components" {
+  run = reversing_wind(each("wind_speed", "u,wind_speed", "u,v,wind_speed"))
+  expect sample(run, wind_speed, place(0, 0), 1)
+    == Sample { amount: -20, first_lead: 0, last_lead: 2 }
+}
+
+test "one component gives no speed" {
+  expect sample(reversing_wind(each("u", "v,temp")), wind_speed, place(0, 0), 0) is none
+}

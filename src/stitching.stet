@@ -4,7 +4,7 @@ import ./declaration { Fields, Name, RunId }
 import ./grid { Place }
 import ./hours { Hour }
 import ./runs { Run }
-import ./sampling { Sample, covers, is_share_of_rain, sample }
+import ./sampling { Sample, covers, has_field, is_share_of_rain, sample }
 
 // The more detailed run is preferred, then the newer, and then the one whose model's name is first.
 pub spec fn is_preferred(run: Run, other: Run) -> Bool {
@@ -229,14 +229,14 @@ pub fn Lineup.reading(self, field: Name, place: Place, hour: Hour) -> Reading {
 
 // Whether this is why no run at all can give a value.
 pub spec fn Lineup.is_true_reason(self, gap: Gap, field: Name, place: Place) -> Bool {
-  has_field = any run in @runs { run.declared.fields.has(field) }
+  is_offered = any run in @runs { run.declared.fields.has(field) }
   reaches = any run in @runs {
     run.declared.fields.has(field) and run.declared.grid.contains(place)
   }
 
   match gap {
-    :no_field => not has_field
-    :no_area => has_field and not reaches
+    :no_field => not is_offered
+    :no_area => is_offered and not reaches
     :no_hour => reaches
     :not_chosen => false
   }
@@ -248,13 +248,9 @@ fn Lineup.explain_gap(self, field: Name, place: Place) -> Gap {
   var gap = Gap.no_field
   for done, run in @runs {
     invariant gap
-      == if @runs[..done].any(seen => seen.declared.fields.has(field)) {
-        :no_area
-      } else {
-        :no_field
-      }
+      == if @runs[..done].any(seen => has_field(seen.value, field)) { :no_area } else { :no_field }
 
-    if not run.declared.fields.has(field) { continue }
+    if not has_field(run.value, field) { continue }
     if run.declared.grid.locate(place) is not none { return :no_hour }
     gap = :no_area
   }

@@ -87,3 +87,40 @@ test "a choice lists its runs term by term, once each, whatever the windows" {
       == models
   }
 }
+
+// Every value is 3 in the fine run, and 10 in the coarse one.
+fn winds(fine_fields: Str, coarse_fields: Str) -> Lineup {
+  Lineup([
+    run_of("fine@1970-01-01T00Z lat=0..1 lon=0 hours=0..1 fields={fine_fields}", (_, _, _) => 3),
+    run_of(
+      "coarse@1970-01-01T00Z lat=0..0/2 lon=0 hours=0 fields={coarse_fields}",
+      (_, _, _) => 10,
+    ),
+  ])
+}
+
+fn Lineup.speed(self, words: Str, north: Int = 0, hour: Hour = 0) -> Text {
+  summary(@readings(choice_of(words), ["wind_speed"], place(north, 0), hour)[0])
+}
+
+test "a speed never takes its components from different runs" {
+  words = each("", "fine coarse")
+  expect winds("u", "v").speed(words) == "no_field"
+
+  row = winds("u", "u,v").readings(choice_of(words), ["u", "v", "wind_speed"], place(0, 0), 0)
+  expect row.map(summary) == ["fine 3", "coarse 10", "coarse 14"]
+}
+
+test "a run with one component doesn't count toward the reason for a gap in the speed" {
+  lineup = winds(each("u", "v"), "u,v")
+  expect lineup.speed(each("", "coarse"), north: 10) == "no_area"
+  expect lineup.speed(each("", "coarse"), hour: 1) == "no_hour"
+  expect lineup.speed("fine") == "not_chosen"
+}
+
+test "a run's place in the order doesn't depend on whether its speeds are its own" {
+  expect winds("u,v", "wind_speed").speed("") == "fine 4"
+  expect winds("u,v", "wind_speed").speed("coarse fine") == "coarse 10"
+  expect winds("wind_speed", "u,v").speed("") == "fine 3"
+  expect winds("wind_speed", "u,v").speed("coarse fine") == "coarse 14"
+}
