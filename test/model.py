@@ -5,11 +5,13 @@ import datetime
 import itertools
 import math
 import random
+import re
+from decimal import Decimal
 from fractions import Fraction
 
 from support.server import Client, start
 
-FIELDS = ["temp", "wind", "rain"]
+FIELDS = ["temp", "wind", "u", "wind_speed", "v", "rain"]
 THOUSANDTH = Fraction(1, 1000)
 rng = random.Random(2027)
 
@@ -35,7 +37,7 @@ class Run:
         self.latitudes = [south + i * self.steps[0] for i in range(rng.randint(1, 6))]
         self.longitudes = [west + i * self.steps[1] for i in range(rng.randint(1, 6))]
         self.leads = sorted(rng.sample(range(14), rng.randint(1, 8)))
-        self.fields = rng.sample(FIELDS, rng.randint(1, 3))
+        self.fields = rng.sample(FIELDS, rng.randint(1, len(FIELDS)))
         self.values = {}
         for field, point in itertools.product(self.fields, self.points()):
             total = rng.randint(0, 900_000) * THOUSANDTH
@@ -57,12 +59,18 @@ class Run:
             numbers = " ".join(str(float(self.values[field, lead, point])) for point in self.points())
             producer.ask(f"PUT {self.name} {field} {lead} {numbers}")
 
+    def works_out(self, field):
+        return field == "wind_speed" and field not in self.fields and {"u", "v"} <= set(self.fields)
+
     def reaches(self, lat, lon):
         return weights(self.latitudes, lat) and weights(self.longitudes, lon)
 
     def value(self, field, lat, lon, hour):
         """Returns the exact value and the leads that it used, or None."""
         times = weights(self.leads, hour - self.issued)
+        if times and self.works_out(field):
+            u, v = (self.value(component, lat, lon, hour)[0] for component in "uv")
+            return Fraction(math.hypot(u, v)), set(times)
         if times:
             axes = [times, weights(self.latitudes, lat), weights(self.longitudes, lon)]
             corners = itertools.product(*(axis.items() for axis in axes))
@@ -109,7 +117,7 @@ def random_choice():
 
 def expected(runs, choice, field, lat, lon, hour):
     """Returns the value and its source, or None and the reason for the gap."""
-    with_field = [run for run in runs if field in run.fields]
+    with_field = [run for run in runs if field in run.fields or run.works_out(field)]
     nearby = [run for run in with_field if run.reaches(lat, lon)]
     answers = {}
     for run in nearby:
@@ -127,6 +135,17 @@ def along(waypoints, hour):
     hour = min(max(hour, min(waypoints)), max(waypoints))
     shares = weights(sorted(waypoints), hour).items()
     return [sum(waypoints[time][axis] * share for time, share in shares) for axis in range(2)]
+
+
+def check_speed(runs, cells, seen):
+    """If a row also shows the components that its speed was worked out from, they give it exactly."""
+    readings = dict(cell.split("=") for cell in cells)
+    amounts, sources = zip(*(readings[field].split(":") for field in ["u", "v", "wind_speed"]))
+    for run in runs:
+        if run.works_out("wind_speed") and all(source.startswith(run.name) for source in sources):
+            u, v, speed = map(Decimal, amounts)
+            assert speed == round((u * u + v * v).sqrt(), 3), cells
+            seen["speed beside its components"] += 1
 
 
 def check_timeline(reader, runs, choice, meridian, seen):
@@ -147,19 +166,23 @@ def check_timeline(reader, runs, choice, meridian, seen):
 
     rows = reader.fetch_all(query, rng.randint(1, 9))
     assert [row.split()[0] for row in rows] == [time_text(hour) for hour in range(first, last + 1)], query
+    without_speed = reader.fetch_all(query.replace("wind_speed,", ""), 240)
+    assert without_speed == [re.sub(r" wind_speed=\S+", "", row) for row in rows], query
     for hour, row in enumerate(rows, first):
         _, place, *cells = row.split()
         lat, lon = along(waypoints, hour)
         assert list(map(Fraction, place.split(","))) == [lat, (lon + 180) % 360 - 180], (query, row)
         assert [cell.split("=")[0] for cell in cells] == FIELDS, (query, row)
+        check_speed(runs, cells, seen)
         for field, cell in zip(FIELDS, cells):
             amount, source = cell.split("=")[1].split(":")
             exact, exact_source = expected(runs, choice, field, lat, lon, hour)
             assert source == exact_source and (amount == "gap") == (exact is None), (query, row, exact_source)
             seen[source if exact is None else field] += 1
             if exact is not None:
-                # A value is rounded three times, and rain is the difference of two values.
-                error = (3 if field == "rain" else Fraction(3, 2)) * THOUSANDTH
+                # A value is rounded three times, and rain or a speed is worked out from two values.
+                run = next(run for run in runs if source.startswith(run.name))
+                error = (3 if field == "rain" or run.works_out(field) else Fraction(3, 2)) * THOUSANDTH
                 assert abs(Fraction(amount) - exact) <= error, (query, row, float(exact))
                 assert field != "rain" or Fraction(amount) >= 0, (query, row)
 
@@ -190,7 +213,7 @@ def main():
             check_timeline(reader, runs, choice, meridian, seen_with_choice)
         producer.ask(f"DROP {uncommitted.name}")
 
-    for outcomes, count in [(seen, 6), (seen_with_choice, 7)]:
+    for outcomes, count in [(seen, 10), (seen_with_choice, 11)]:
         assert len(outcomes) == count and min(outcomes.values()) >= 100, f"some were hardly tried: {outcomes}"
         print(dict(outcomes))
 
