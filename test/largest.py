@@ -8,6 +8,7 @@ from support.server import Client, start
 FIELDS = [f"{'f' * 30}{i:02}" for i in range(32)]
 ALL_FIELDS = ",".join(FIELDS)
 BIG = "big@2027-01-07T00Z"
+GALE = "gale@2027-01-07T00Z"
 BIG_GRID = "lat=0..9.99/0.01 lon=0..19.99/0.01"
 
 
@@ -54,6 +55,10 @@ def check_longest_route():
     rows = pinned_reader().fetch_all(f"ROUTE {ALL_FIELDS} {waypoints}", 240)
     assert len(rows) == 3300 and rows[511].endswith("=511:long@2027-01-07T00Z+511"), rows[511]
 
+    rows = pinned_reader().fetch_all(f"ROUTE wind_speed,{','.join(FIELDS[1:])} {waypoints}", 240)
+    speeds = [row.split()[2].split("+")[0] for row in rows]
+    assert speeds == [f"wind_speed=1414213.562:{GALE}"] * 3300, set(speeds)
+
 
 def check_crowd():
     """A reader that there's no room for is told so, and those that have a place are still served,
@@ -75,9 +80,10 @@ def main():
     load(producer, BIG, BIG_GRID, range(10), ["rain"], big_piece)
     fill_memory(producer)
 
-    # The most pieces in a run, and then the most runs.
+    # The most pieces in a run, the strongest wind, and then the most runs.
     load(producer, "long@2027-01-07T00Z", "lat=0 lon=0", range(512), FIELDS, str)
-    for i in range(498):
+    load(producer, GALE, "lat=0..0/2 lon=0", [0, 9999], ["u", "v"], lambda _: "-1000000")
+    for i in range(497):
         load(producer, f"m{i}@2027-01-07T00Z", "lat=0 lon=0", [0], FIELDS[:1], str)
 
     server.kill()
