@@ -4,7 +4,7 @@ import ./declaration { Leads, Name }
 import ./grid { Cell, Place }
 import ./hours { Hour, Lead }
 import ./runs { Run, is_whole, never_falls, rain }
-import ./values { Fraction, Piece, Value, blend, magnitude }
+import ./values { Fraction, Piece, Value, blend, is_nearest_root, magnitude }
 
 // Unless a run declares this field, it's worked out from the run's `u` and `v`.
 pub const wind_speed = "wind_speed"
@@ -14,7 +14,14 @@ pub const wind_speed = "wind_speed"
 pub data Sample { amount: Int, first_lead: Lead, last_lead: Lead }
 
 // Whether the run has values of this field anywhere.
+pub spec fn offers(run: Run, field: Name) -> Bool {
+  run.declared.fields.has(field)
+    or (field == "wind_speed" and run.declared.fields.has("u") and run.declared.fields.has("v"))
+}
+
 pub fn has_field(run: Run, field: Name) -> Bool {
+  claim result == offers(run, field)
+
   fields = run.declared.fields
   fields.has(field) or (field == wind_speed and fields.has("u") and fields.has("v"))
 }
@@ -23,7 +30,7 @@ pub fn has_field(run: Run, field: Name) -> Bool {
 pub spec fn covers(run: Run, field: Name, place: Place, hour: Hour) -> Bool {
   leads = run.declared.leads
   lead = hour - run.id.issued
-  run.declared.fields.has(field)
+  offers(run, field)
     and run.declared.grid.contains(place)
     and leads[0] <= (if field == rain { lead - 1 } else { lead })
     and lead <= leads[leads.size - 1]
@@ -77,7 +84,21 @@ pub spec fn is_interpolated(found: Sample, run: Run, field: Name, place: Place, 
     and -length < 2 * error <= length
 }
 
+// It's the nearest thousandth to the speed of this run's own `u` and `v`, once each of them has
+// been interpolated between the leads that it names, and rounded.
+pub spec fn is_speed_of_wind(found: Sample, run: Run, place: Place, lead: Int) -> Bool {
+  any u: Sample {
+    is_interpolated(u, run, "u", place, lead) and any v: Sample {
+      is_interpolated(v, run, "v", place, lead)
+        and found.first_lead == u.first_lead == v.first_lead
+        and found.last_lead == u.last_lead == v.last_lead
+        and is_nearest_root(found.amount, u.amount * u.amount + v.amount * v.amount)
+    }
+  }
+}
+
 pub fn sample(run: Run, field: Name, place: Place, hour: Hour) -> Sample? {
+  claim never panics
   claim (result is not none) == covers(run, field, place, hour)
   claim if result is some(found) { found.first_lead <= hour - run.id.issued <= found.last_lead }
   claim if result is some(found) and field == rain { found.amount >= 0 }
@@ -85,8 +106,14 @@ pub fn sample(run: Run, field: Name, place: Place, hour: Hour) -> Sample? {
     is_share_of_rain(found, run, place, hour - run.id.issued)
   }
 
-  claim if result is some(found) and field != rain {
+  claim if result is some(found) and field != rain and run.declared.fields.has(field) {
     is_interpolated(found, run, field, place, hour - run.id.issued)
+  }
+
+  claim if result is some(found) and not run.declared.fields.has(field) {
+    field == wind_speed
+      and found.amount >= 0
+      and is_speed_of_wind(found, run, place, hour - run.id.issued)
   }
 
   leads = run.declared.leads
@@ -104,6 +131,17 @@ pub fn sample(run: Run, field: Name, place: Place, hour: Hour) -> Sample? {
 
 // `position` is a field's, in the run's declaration.
 fn sample_declared(run: Run, position: Size, place: Place, lead: Lead) -> Sample? {
+  proved require run.declared.leads[0] <= lead <= run.declared.leads[run.declared.leads.size - 1]
+  proved require position < run.declared.fields.size
+
+  spec name = run.declared.fields[position]
+  claim (result is not none)
+    == (run.declared.grid.contains(place) and (name != rain or lead > run.declared.leads[0]))
+  claim if result is some(found) and name == rain { found.amount >= 0 }
+  claim if result is some(found) and name == rain { is_share_of_rain(found, run, place, lead) }
+  claim if result is some(found) and name != rain { is_interpolated(found, run, name, place, lead) }
+  claim if result is some(found) and name != rain { Value.of(found.amount) is not none }
+
   field = run.declared.fields[position]
   leads = run.declared.leads
   series = run.pieces[position]

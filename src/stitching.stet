@@ -4,7 +4,10 @@ import ./declaration { Fields, Name, RunId }
 import ./grid { Place }
 import ./hours { Hour }
 import ./runs { Run }
-import ./sampling { Sample, covers, has_field, is_share_of_rain, sample }
+import ./sampling {
+  Sample, covers, has_field, is_interpolated, is_share_of_rain, is_speed_of_wind, offers, sample,
+  wind_speed,
+}
 
 // The more detailed run is preferred, then the newer, and then the one whose model's name is first.
 pub spec fn is_preferred(run: Run, other: Run) -> Bool {
@@ -154,6 +157,20 @@ pub fn Lineup.readings(
     }
   }
 
+  // A speed is a producer's own, or else both of its components are from the run that it names.
+  claim every f, field in fields {
+    if field == wind_speed and result[f] is :value(source, found) {
+      any run in @runs {
+        run.id == source
+          and if run.declared.fields.has(field) {
+            is_interpolated(found, run.value, field, place, hour - source.issued)
+          } else {
+            found.amount >= 0 and is_speed_of_wind(found, run.value, place, hour - source.issued)
+          }
+      }
+    }
+  }
+
   // Ranking looks at every run, though the first few usually give all of a row.
   if choice == choices.everything { return fields.map(field => @reading(field, place, hour)) }
 
@@ -229,9 +246,9 @@ pub fn Lineup.reading(self, field: Name, place: Place, hour: Hour) -> Reading {
 
 // Whether this is why no run at all can give a value.
 pub spec fn Lineup.is_true_reason(self, gap: Gap, field: Name, place: Place) -> Bool {
-  is_offered = any run in @runs { run.declared.fields.has(field) }
+  is_offered = any run in @runs { offers(run.value, field) }
   reaches = any run in @runs {
-    run.declared.fields.has(field) and run.declared.grid.contains(place)
+    offers(run.value, field) and run.declared.grid.contains(place)
   }
 
   match gap {

@@ -50,11 +50,19 @@ pub spec fn weighted_sum(start: Int, end: Int, along: Fraction) -> Int {
 
 // The square root of x² + y², to the nearest thousandth. It may be too large for a Value.
 pub fn magnitude(x: Value, y: Value) -> Int {
+  claim is_nearest_root(result, x * x + y * y)
+
   square: Int = x * x + y * y
   root = square.isqrt()
 
   // (root + ½)² is root² + root + ¼, so there's never a tie.
   if square > root * root + root { root + 1 } else { root }
+}
+
+// Whether root - ½ < √square < root + ½. Each side is doubled and then squared.
+pub spec fn is_nearest_root(root: Int, square: Int) -> Bool {
+  (below, above) = (2 * root - 1, 2 * root + 1)
+  root >= 0 and (root == 0 or below * below < 4 * square) and 4 * square < above * above
 }
 
 expect blend(0, 10, Fraction { part: 1, whole: 3 }) == 3
