@@ -84,6 +84,10 @@ fn Lineup.ranked(self, choice: Choice, term_of: pure fn(RunId) -> Size?) -> List
   ranking
 }
 
+fn Lineup.ranked_at(self, choice: Choice, hour: Hour) -> List<Ranked> {
+  @ranked(choice, id => choice.first_term_at(id, hour))
+}
+
 pub type Gap =
   | no_field    // No run has the field.
   | no_area     // None of those that have it reach the place.
@@ -148,6 +152,16 @@ pub fn Lineup.readings(
   claim result.size == fields.size
   claim every f, field in fields { @follows_choice(result[f], choice, field, place, hour) }
 
+  // No reading depends on the row's other fields.
+  claim every f, field in fields {
+    result[f]
+      == if choice == choices.everything {
+        @reading(field, place, hour)
+      } else {
+        @chosen_reading(choice, @ranked_at(choice, hour), field, place, hour)
+      }
+  }
+
   // Wherever a window ends, an hour's rain is a share of the rise in one run's own total.
   claim every f, field in fields {
     if field == runs.rain and result[f] is :value(source, found) {
@@ -175,7 +189,7 @@ pub fn Lineup.readings(
   if choice == choices.everything { return fields.map(field => @reading(field, place, hour)) }
 
   // However many terms match a run, it's only tried once for each value.
-  ranking = @ranked(choice, id => choice.first_term_at(id, hour))
+  ranking = @ranked_at(choice, hour)
   fields.map(field => @chosen_reading(choice, ranking, field, place, hour))
 }
 

@@ -53,3 +53,22 @@ fn row_at(query: Query, choice: Choice, lineup: Lineup, hour: Hour) -> Row {
   place = place_at(query.route, hour)
   Row { hour, place, readings: lineup.readings(choice, query.fields, place, hour) }
 }
+
+// Asking for one more field, such as the wind's speed, changes no other cell in a row.
+pub proof fn other_fields_change_no_cell(
+  query: Query,
+  other_fields: Fields,
+  choice: Choice,
+  lineup: Lineup,
+  row: Row,
+  other_row: Row,
+) {
+  require row.hour == other_row.hour, answers(row, query, choice, lineup)
+  require answers(other_row, Query { ..query, fields: other_fields }, choice, lineup)
+  claim row.place == other_row.place
+  claim every f, field in query.fields {
+    every g, other_field in other_fields {
+      if field == other_field { row.readings[f] == other_row.readings[g] }
+    }
+  }
+}
