@@ -82,6 +82,7 @@ A row has an hour, a place, and one of these for each field:
 | `temp=4.5:run+2` | From that run's hour 2, interpolated between the four grid points around the place. |
 | `temp=4.5:run+6..9` | Also interpolated between its hours 6 and 9. |
 | `rain=0.5:run+6..9` | What fell there in the hour just ended: an even share of the rise in its total from hour 6 to hour 9. |
+| `wind_speed=5:run+2` | Worked out from that run's `u` and `v`, unless it has speeds of its own. See below. |
 | `temp=gap:no_field` | No pinned run has the field. |
 | `temp=gap:no_area` | None of those that have it reach the place. |
 | `temp=gap:no_hour` | Some do, but not at this hour. |
@@ -94,6 +95,24 @@ The server holds up to 500 runs, each with up to 32 fields, 512 hours (none past
 The server has a connection for each 4 MB of `STET_MEMORY`, as far as its limit on open files allows. Eight are kept for producers, or half if there are under sixteen, and producers may also take any other that's free. A connection is a producer's once it has sent a valid `AUTH`. While readers have all of their share, a first request other than `AUTH` gets `ERR busy`, and the connection is closed. Nobody who has been served is cut off to make room, but a connection that has sent nothing for five seconds is, and sooner if there are several.
 
 A flood of new connections, or requests that are stalled on purpose, may still delay a producer, who gets `ERR busy` and should try again. With only two or three connections free, a new silent one each second is enough. On a crowded server, one public address can have only half of the connections, so producers shouldn't share one with readers.
+
+## The wind's speed
+
+Producers send the wind as its eastward and northward components, `u` and `v`. A `POINT` or a `ROUTE` can ask for `wind_speed` as any one of its 32 fields, with or without them. It's the square root of u² + v², to the nearest thousandth, and may be above 1,000,000.
+
+The components are first interpolated to the row's place and hour, and rounded. So a wind that reverses between two of a run's hours passes through a calm:
+
+```
+> POINT u,v,wind_speed 50,0 2027-01-07T00Z..2027-01-07T02Z
+OK 1 3
+> FETCH 1 3
+OK 3 done
+2027-01-07T00Z 50,0 u=3:ukv@2027-01-07T00Z+0 v=4:ukv@2027-01-07T00Z+0 wind_speed=5:ukv@2027-01-07T00Z+0
+2027-01-07T01Z 50,0 u=0:ukv@2027-01-07T00Z+0..2 v=0:ukv@2027-01-07T00Z+0..2 wind_speed=0:ukv@2027-01-07T00Z+0..2
+2027-01-07T02Z 50,0 u=-3:ukv@2027-01-07T00Z+2 v=-4:ukv@2027-01-07T00Z+2 wind_speed=5:ukv@2027-01-07T00Z+2
+```
+
+Both components come from the run that the cell names, which is picked like any other value's. A run with only one of them doesn't have the field, so a row's `u` or `v` may name a different run from its speed. A run that declares a field named `wind_speed` gives its own values, even if it has `u` and `v` too.
 
 ## Choosing runs
 
@@ -149,9 +168,11 @@ A cursor keeps the choice that it was opened with, so one reader can compare mod
 **Values**
 - Each value is worked out from the one run that it names, and is the same whatever the choice and the other runs. The cursor's choice allows that run at that hour, and no run that it puts earlier covers that field, place and hour. With no choice, that's any preferred run.
 - There's a gap exactly when no run that the choice allows covers them. It's `not_chosen` exactly when another pinned run does, and otherwise its reason is the true one for all of the pinned runs.
-- A run's value at a place comes from the grid points around it, across a global grid's seam too. It's within 0.001 of exact bilinear interpolation, and is never above its highest corner or below its lowest.
-- Between a run's hours, a value is the nearest thousandth to the line between the two hours that it names, and those are neighbors.
+- A declared field's value at a place comes from the grid points around it, across a global grid's seam too. It's within 0.001 of exact bilinear interpolation, and is never above its highest corner or below its lowest.
+- Between a run's hours, a declared field's value is the nearest thousandth to the line between the two hours that it names, and those are neighbors.
 - An hour's rain is an even share of the rise in that run's total, at the row's place, between the two neighboring hours that it names, even at a window's edge. It's never negative, and at one place a step's shares add up to exactly that rise.
+- A run has `wind_speed` exactly when it declares it, or both `u` and `v`. If it declares it, it gives its own values. Otherwise the speed is never negative, and is the nearest thousandth to the square root of u² + v², where both are that run's, interpolated to the row's place and hour, and rounded. Working it out can't overflow.
+- Asking for `wind_speed`, or any other field, changes no other cell in a row.
 - On a route, a row's place has covered the same share of its leg as the time has, to a millionth of a degree.
 
 **Reading**
