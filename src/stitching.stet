@@ -209,6 +209,7 @@ fn Lineup.chosen_reading(
   claim @follows_choice(result, choice, field, place, hour)
 
   for done, entry in ranking {
+    // No run that's earlier in the ranking could give the value.
     invariant every tried in ranking[..done] {
       not covers(@runs[tried.position].value, field, place, hour)
     }
