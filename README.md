@@ -156,21 +156,22 @@ A cursor keeps the choice that it was opened with, so one reader can compare mod
 
 ## What's proved
 
-**Loading**
+**Loading.** Even a valid write can be refused if the server is busy, is short of memory or has a failing disk.
 - A saved piece is the last one that was accepted for its run, field and hour, and is removed with its run.
-- Readers are only shown committed runs, and a run is shown from its commit until it's dropped. It has a value for every declared field, hour and grid point, each piece is the saved one, and its rain totals never fall.
+- A run is visible to `PIN` from its commit until it's dropped, and at no other time.
+- A visible run has the saved value for every declared field, hour and grid point, and its rain totals never fall.
 - A committed run never changes. No producer can change or remove any part of another's run, and a connection writes only as the owner of a token that it has sent.
-- While a producer has a run of a model, no producer who has none can get one. The store's own checks give a new run's `BEGIN` `not_yours` exactly then, even if it already has 500 runs.
+- While a producer has a run of a model, no producer who has none can get one. That's exactly when a new run's `BEGIN` gets `not_yours`, even if the server already has 500 runs.
 - The only change that a request makes is the one that it asks for, and it gets `OK` only once the store has said that it's saved. A run has the declaration that it was begun with, and is gone after `ABORT` or `DROP`.
-- Reading a `PUT`'s values only gives `bad_value` if they're malformed or too many. If it ends in `busy`, that's the request's answer, and nothing changes.
-- The store's own checks accept exactly the `BEGIN`, `PUT`, `ABORT` and `DROP` requests that are valid. They refuse an owner's `COMMIT` only if a piece is missing, or if a rain total is negative or falls. Memory or the disk can still refuse any of them.
+- If the server is too busy to read a `PUT`'s values, the answer is `busy` and never `bad_value`, and nothing changes. Telling good values from malformed ones is only tested.
+- A `BEGIN`, `PUT`, `ABORT` or `DROP` is accepted exactly when it's valid. An owner's `COMMIT` is refused only if a piece is missing, or if a rain total is negative or falls.
 
-**Values**
-- Each value is worked out from the one run that it names, and is the same whatever the choice and the other runs. The cursor's choice allows that run at that hour, and no run that it puts earlier covers that field, place and hour. With no choice, that's any preferred run.
-- There's a gap exactly when no run that the choice allows covers them. It's `not_chosen` exactly when another pinned run does, and otherwise its reason is the true one for all of the pinned runs.
-- A declared field's value at a place comes from the grid points around it, across a global grid's seam too. It's within 0.001 of exact bilinear interpolation, and is never above its highest corner or below its lowest.
-- Between a run's hours, a declared field's value is the nearest thousandth to the line between the two hours that it names, and those are neighbors.
-- An hour's rain is an even share of the rise in that run's total, at the row's place, between the two neighboring hours that it names, even at a window's edge. It's never negative, and at one place a step's shares add up to exactly that rise.
+**Values.** A run *covers* a cell if it could give that field at that place and hour.
+- Each value is worked out from the one run that it names, and is the same whatever the choice and the other runs. The cursor's choice allows that run at that hour, and no run that it puts earlier covers the cell. With no choice, the order is `PIN`'s.
+- There's a gap exactly when no run that the choice allows covers the cell. It's `not_chosen` exactly when another pinned run does, and otherwise its reason is the true one for all of the pinned runs.
+- At one of a run's own hours, a declared field's value at a place comes from the grid points around it, across a global grid's seam too. It's within 0.001 of exact bilinear interpolation, and is never above its highest corner or below its lowest.
+- Between a run's hours, a declared field's value is the nearest thousandth to the line between its rounded values at the two neighboring hours that the cell names.
+- An hour's rain is an even share, in whole thousandths, of the rise in that run's total, at the row's place, between the two neighboring hours that it names, even at a window's edge. It's never negative, and at one place a step's shares add up to exactly that rise.
 - A run has `wind_speed` exactly when it declares it, or both `u` and `v`. If it declares it, it gives its own values. Otherwise the speed is never negative, and is the nearest thousandth to the square root of u² + v², where both are that run's, interpolated to the row's place and hour, and rounded. Working it out can't overflow.
 - Asking for `wind_speed`, or any other field, changes no other cell in a row.
 - On a route, a row's place has covered the same share of its leg as the time has, to a millionth of a degree.
@@ -182,11 +183,13 @@ A cursor keeps the choice that it was opened with, so one reader can compare mod
 - `PIN` takes just the visible runs. No other request of a reader's looks at the store, and nothing but another `PIN` changes the runs that a connection's rows come from.
 
 **Connections**
-- Once a request has been handled, its connection is a producer's or has one of the readers' *seats*, unless it was turned away for lack of room or for its token.
-- No rejection of a request but `unknown_command`, `bad_token` and `try_later` closes the connection of a client that has been served, so `busy` for a `PUT` or a `FETCH` doesn't. A line that's too long or too slow still does.
-- There are as many seats as connections, less those kept for producers. No more than that are ever taken, and a seat is only refused when they all are.
+- Readers have a *seat* for each of the server's connections, less those kept for producers. No more than that are ever taken, and a seat is only refused when they all are.
+- A connection stays open after a request only if it's a producer's or has a seat.
+- Once a client has been served, the only rejections that close its connection are `unknown_command`, `bad_token` and `try_later`, so `busy` for a `PUT` or a `FETCH` doesn't. A line that's too long, or a client that's idle or too slow, still ends it.
 
-**Where the proofs stop.** They begin with a parsed request, and end with the rows before they're written as text. They cover one request at a time. Of the loop that reads a connection's lines and sends the replies, they only say what can end it. They say nothing of a request that panics or is stopped. They take the libraries on trust, including the store and the check of a token. After a restart, the step that shows the committed runs again is proved, but it's only tested that the server takes it.
+**Where the proofs stop.** They begin with a parsed request, and end with the rows before they're written as text. They cover one request at a time. Of the loop that reads a connection's lines and sends the replies, they only say what can end it. They say nothing of a request that panics. They take the libraries on trust, including the store and the check of a token. After a restart, the step that shows the committed runs again is proved, but it's only tested that the server takes it.
+
+**No proof covers running out of memory.** A request that does is stopped, and its connection is reset with no reply, so a reader loses its pin and its cursors. Connections are kept for producers, but memory isn't. At `512M`, a crowd of large fetches can reset readers or a producer well before the server is full (REVIEWS.md).
 
 **Also checked at run time,** on every write, which is refused if it breaks one: a committed run never changes, a run is visible exactly while it's committed, a piece lasts no longer than its run, and a run keeps its producer and its declaration.
 
@@ -196,7 +199,7 @@ A cursor keeps the choice that it was opened with, so one reader can compare mod
 - That the largest choices take at most twice as long to fetch as no choice (test/largest_choice.py).
 - That confirmed writes survive crashes, power cuts and a full disk, and what happens when requests race.
 - `MISSING` and `LOADS`, that a pin lasts its 15 minutes, and the limits on lines, connections and memory.
-- That a seat is given back when its reader leaves or signs in, and that a producer really gets in past a crowd or silent connections, with no reader cut off (test/crowd.py, and a model of a crowd in src/main.tests).
+- That a seat is given back when its reader leaves or signs in, and that a producer really gets in past a crowd of idle readers or silent connections, with no reader cut off (test/crowd.py, and a model of a crowd in src/main.tests).
 - That a `PUT` or a `FETCH` whose work is cut short gets `busy`. These tests call the functions with an expired deadline, and don't go through a connection.
 - That a piece reads back from the disk as it was saved, and that a server with full memory starts again (test/full_memory.py).
 - That a pin's memory is freed on time. slow/pin_memory.py takes 16 minutes, so it's run by hand.
