@@ -231,6 +231,76 @@ test "a committed run can be dropped for good, but not aborted" {
   })
 }
 
+// ## Late pieces
+
+const m = "m@2027-01-07T00Z"
+const begin_m = "BEGIN {m} lat=0 lon=0..1 hours=0..1 fields=t"
+
+// Sends the start of a line, and lets a second pass.
+fn start_line(connection: Str, text: Str) {
+  expect write_bytes(connection, text, 1s).bytes().is_empty()
+}
+
+// Ann has two connections. On "a" she has begun a run, and a piece for it lacks its last value.
+fn with_unfinished_piece(scenario: fn()) {
+  with_server(() => {
+    for connection in ["a", "b"] { sign_in(connection) }
+
+    send_all("a", [begin_m])
+    start_line("a", "PUT {m} t 0 1")
+    scenario()
+  })
+}
+
+fn read_m(hour: Int) -> Text {
+  expect_listing("PIN", [m])
+  cells_at(hour, "t", "0,0")
+}
+
+test "a piece doesn't land in a run that was begun after it, and can be sent again" {
+  with_unfinished_piece(() => {
+    send_all("b", ["ABORT {m}", begin_m])
+    expect send("a", " 1") == "ERR stale"
+    expect send("a", "MISSING {m}") == "OK 2\nt 0\nt 1"
+    expect send("a", "PUT {m} t 0 4 4") == "OK"
+  })
+}
+
+test "a late piece that's refused for another reason keeps that word" {
+  (requests, ending, word) = each(
+    ("ABORT {m}", " 1", "no_run"),
+    ("ABORT {m}\n{begin_m}", " 1 1", "wrong_size"),
+    ("ABORT {m}\n{begin_m}", " x", "bad_value"),
+    ("ABORT {m}\n{begin_m.replace("=t", "=u")}", " 1", "undeclared"),
+    ("ABORT {m}\nAUTH {token_of("bo")}\n{begin_m}", " 1", "not_yours"),
+    ("PUT {m} t 0 2 2\nPUT {m} t 1 3 3\nCOMMIT {m}", " 1", "committed"),
+  )
+  with_unfinished_piece(() => {
+    send_all("b", requests.lines())
+    expect send("a", ending) == "ERR {word}"
+  })
+}
+
+test "a piece doesn't undo a correction that was sent after it" {
+  with_unfinished_piece(() => {
+    send_all("b", ["PUT {m} t 0 2 2"])
+    expect send("a", " 1") == "ERR stale"
+    send_all("a", ["PUT {m} t 1 3 3", "COMMIT {m}"])
+    start([])
+    expect read_m(0) == "t=2:{m}+0"
+  })
+}
+
+test "another piece, a repeated BEGIN and another run don't make a piece stale" {
+  with_unfinished_piece(() => {
+    other = "n@2027-01-07T00Z"
+    send_all("b", ["PUT {m} t 1 3 3", begin_m, begin_m.replace(m, other), "ABORT {other}"])
+    expect send("a", " 1") == "OK"
+    send_all("a", ["COMMIT {m}"])
+    expect read_m(0) == "t=1:{m}+0"
+  })
+}
+
 // ## Models' names
 
 fn begin_at(model: Str, hour: Int) -> Text {
