@@ -1129,6 +1129,80 @@ test "two producers and a reader get the replies that a plain model gives" (acti
   })
 }
 
+// ## Overlapping pieces
+
+type Link = Int where 0 <= it <= 2
+
+// If the link has a piece under way, any step there finishes it instead.
+type Step = start_piece(lead: ZeroOrOne) | whole_piece(lead: ZeroOrOne) | begin | abort | begin_anew
+type Steps = List<(Link, Step)> where it.size <= 24
+
+// A piece's value is the number of the step that started it, so a reader can tell when that was.
+data Sent { lead: Int, started: Int }
+
+// `begun` is the step that began the run, if there's one, and `saved` is all that it has accepted.
+data Loader { begun: Int? = none, saved: List<Sent> = [], under_way: Map<Int, Sent> = Map() }
+
+fn Loader.finish(edit self, link: Link, piece: Sent) {
+  reply = send("link {link}", " 0")
+  begun = @begun else {
+    expect reply == "ERR no_run"
+    return
+  }
+
+  is_late = begun > piece.started
+    or @saved.any(other => other.lead == piece.lead and other.started > piece.started)
+  expect reply == if is_late { "ERR stale" } else { "OK" }
+  if reply == "OK" { @saved.push(piece) }
+}
+
+fn Loader.act(edit self, now: Int, link: Link, step: Step) {
+  if @under_way.swap_remove(link) is some(piece) { return @finish(link, piece) }
+  match step {
+    :start_piece(lead) | :whole_piece(lead) => {
+      start_line("link {link}", "PUT {m} t {lead} {now}")
+      piece = Sent { lead, started: now }
+      if step is :start_piece(_) { @under_way[link] = piece } else { @finish(link, piece) }
+    }
+    :begin => {
+      send_all("link {link}", [begin_m])
+      @begun = @begun else now
+    }
+    :abort => {
+      expect send("link {link}", "ABORT {m}") == if @begun is none { "ERR no_run" } else { "OK" }
+      @begun = none
+      @saved.clear()
+    }
+    :begin_anew => for part in [Step.abort, :begin] { @act(now, link, part) }
+  }
+}
+
+test "however pieces overlap, a run holds the latest that were started since it was begun" (
+  steps: Steps,
+) {
+  with_server(() => {
+    for link in 0..3 { sign_in("link {link}") }
+
+    var loader = Loader {}
+    loader.act(0, 0, :begin)
+    for i, (link, step) in steps { loader.act(i + 1, link, step) }
+
+    for link in 0..3 { loader.act(steps.size + 1, link, :begin) }
+
+    loader.act(steps.size + 1, 0, :begin)
+    latest = [0, 1].map(lead => {
+      loader.saved.filter(piece => piece.lead == lead).map(piece => piece.started).max()
+    })
+
+    for lead, started in latest {
+      if started is none { send_all("link 0", ["PUT {m} t {lead} -1 0"]) }
+    }
+
+    send_all("link 0", ["COMMIT {m}"])
+    for lead, started in latest { expect read_m(lead) == "t={started else -1}:{m}+{lead}" }
+  })
+}
+
 // ## Crowds
 
 fn with_small_server(size: Int, scenario: fn()) {
