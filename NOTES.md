@@ -11,7 +11,7 @@ None.
 5. Once I've pinned the runs, nothing that a producer does changes my answers.
 6. A piece or a commit that was confirmed survives a crash.
 7. Nobody else can change or drop my run, and not even I can change it once it's committed.
-8. My run holds just the pieces that I last sent for it, each under its own field and hour, and none from an earlier run of that name.
+8. My run holds just the pieces that I last sent for it, each under its own field and hour, and none from an earlier run of that name. A piece that the server began to read earlier never lands in a later run, or replaces a later piece.
 9. While I have a run of a model, no producer who has none can begin one.
 10. However many readers are connected, a producer can sign in and load a run, and no reader loses a pin or an hour for it.
 11. A choice never changes what a run says.
@@ -38,6 +38,7 @@ None.
 - On a route, latitude and longitude each change at a steady rate, the short way around, and westward if it's a tie. That isn't a great circle, so a long leg needs more waypoints.
 - Before a route's first waypoint and after its last, the place is that waypoint. Waypoints have to be in order, at least a minute apart.
 - Rows give longitudes from -180 up to but not including 180.
+- For `stale`, a run counts as begun when its `BEGIN` is carried out, and not when that line started to arrive.
 - Repeating `COMMIT`, or `BEGIN` with the same declaration while the run is open, succeeds and changes nothing. Repeating `ABORT` or `DROP` gets `no_run`.
 - If older data has several producers with runs of one model, each may begin more for as long as it has one.
 - A dropped run's name can be used again, by any producer who may use its model's name. A reader who pinned the old run still gets the old values under that name.

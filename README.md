@@ -63,6 +63,10 @@ Times are in UTC, as in `2027-01-07T06Z`. A run is named by its model and its ti
 
 A transaction outlasts its connection and a restart, so pieces can come in any order, over hours and over several connections. The field named `rain` holds running totals, which can't fall or be negative.
 
+A `PUT` dates from when the server starts to read its line. It gets `stale` if its run was begun after that, or if a later `PUT` for the same piece has been saved, unless it's refused for another reason. Nothing changes, and the connection stays open. Repeating an open run's `BEGIN` doesn't count as beginning it, and requests on one connection never make each other stale.
+
+The server can't tell a piece that's still on its way, or is queued behind another request on its connection, from a new one. So wait for each `PUT`'s reply before you send the next, and have the replies on all of your connections before you abort a run or correct a piece. If a loader died with requests unanswered, give them time to land before you begin that name again, or send every piece of the new run, whatever `MISSING` says. After `stale`, only send the piece again if it's still the one that you want.
+
 A model's name belongs to a producer while it has any run of that model, open or committed, and is free once the last is aborted or dropped. Until then, a `BEGIN` from a producer who has none gets `not_yours`.
 
 | Readers send | Reply | |
@@ -158,6 +162,7 @@ A cursor keeps the choice that it was opened with, so one reader can compare mod
 
 **Loading.** Even a valid write can be refused if the server is busy, is short of memory or has a failing disk.
 - A saved piece is the last one that was accepted for its run, field and hour, and is removed with its run.
+- A piece is never saved in a run that was begun after its date, or over a piece with a later date, and only such a piece gets `stale`. That its date is when the server started to read it, and a run's is when it was begun, is only tested.
 - A run is visible to `PIN` from its commit until it's dropped, and at no other time.
 - A visible run has the saved value for every declared field, hour and grid point, and its rain totals never fall.
 - A committed run never changes. No producer can change or remove any part of another's run, and a connection writes only as the owner of a token that it has sent.

@@ -301,6 +301,42 @@ test "another piece, a repeated BEGIN and another run don't make a piece stale" 
   })
 }
 
+test "a correction that couldn't be saved doesn't make a piece stale" {
+  with_unfinished_piece(() => {
+    set_disk_fault(:full)
+    expect send("b", "PUT {m} t 0 2 2") == "ERR not_saved"
+    set_disk_fault(:ok)
+    expect send("a", " 1") == "OK"
+  })
+}
+
+test "requests that are sent together on one connection don't make each other stale" {
+  with_server(() => {
+    sign_in("a")
+    send_all("a", [
+      begin_m,
+      "ABORT {m}",
+      begin_m,
+      "PUT {m} t 0 1 1",
+      "PUT {m} t 1 3 3",
+      "PUT {m} t 0 2 2",
+      "COMMIT {m}",
+    ])
+    expect read_m(0) == "t=2:{m}+0"
+  })
+}
+
+test "a piece is stale if it was started while its run's BEGIN was still arriving" {
+  with_server(() => {
+    for connection in ["a", "b"] { sign_in(connection) }
+
+    start_line("b", begin_m)
+    start_line("a", "PUT {m} t 0 1")
+    expect send("b", "") == "OK 2"
+    expect send("a", " 1") == "ERR stale"
+  })
+}
+
 // ## Models' names
 
 fn begin_at(model: Str, hour: Int) -> Text {

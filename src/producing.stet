@@ -15,15 +15,17 @@ import ./values { Piece }
 // Reading and saving a piece briefly takes many times the memory that it keeps.
 const peak_bytes_per_value = 48
 
-pub fn respond(producer: Str, request: ProducerRequest) -> Text {
-  claim before State.apply(_, author, _, _) { author == producer }
+// `date` is when the server started to read the request.
+pub fn respond(producer: Str, request: ProducerRequest, date: MonotonicTime) -> Text {
+  claim before State.apply(_, author, _, _, _) { author == producer }
 
   // The only change that's made is the one that was asked for.
-  claim before State.apply(_, _, id, change) {
+  claim before State.apply(_, _, id, change, _) {
     match change {
       :begin(declaration) => request is :begin(run, sent) and (run, sent) == (id, declaration)
-      :put(field, lead, piece) => request is :put(sent_id, sent_field, sent_lead, numbers)
-        and (id, field, lead) == (sent_id, sent_field, sent_lead)
+      :put(field, lead, piece, piece_date) => request
+          is :put(sent_id, sent_field, sent_lead, numbers)
+        and (id, field, lead, piece_date) == (sent_id, sent_field, sent_lead, date)
         and arguments.piece(numbers) == piece
       :commit => request is :commit(run) and run == id
       :abort => request is :abort(run) and run == id
@@ -44,7 +46,8 @@ pub fn respond(producer: Str, request: ProducerRequest) -> Text {
   match request {
     :begin(id, declaration) =>
       "{save(producer, id, :begin(declaration))} {declaration.piece_count()}"
-    :put(id, field, lead, numbers) => save(producer, id, :put(field, lead, read_piece(numbers)))
+    :put(id, field, lead, numbers) =>
+      save(producer, id, :put(field, lead, read_piece(numbers), date))
     :commit(id) => save(producer, id, :commit)
     :abort(id) => save(producer, id, :abort)
     :drop(id) => save(producer, id, :drop)
@@ -79,6 +82,10 @@ fn read_piece(numbers: Str) -> Piece {
 
 // Returns the reply that confirms the change.
 fn save(producer: Str, id: RunId, change: Change) -> Text {
-  database.change(rules.no_caller(), (state, _) => state.apply(producer, id, change))
+  // The clock is read inside the change, since a run is only begun when that has its turn.
+  database.change(rules.no_caller(), (state, _) => {
+    state.apply(producer, id, change, Clock.monotonic())
+  })
+
   "OK"
 }

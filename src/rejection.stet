@@ -18,6 +18,7 @@ pub type Rejection =
   | conflict    // The run was begun with a different declaration.
   | undeclared  // The run has no such field or hour.
   | wrong_size  // The piece doesn't have one value for each point of the grid.
+  | stale       // The run was begun, or a later piece was saved, while this piece was under way.
   | incomplete  // Some of the run's pieces haven't been sent.
   | rain_falls  // A rain total is below zero, or below the one before it.
   | committed   // The run can no longer be changed.

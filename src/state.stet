@@ -21,6 +21,11 @@ pub type State {
 
   // The committed runs, ready for readers. They share their values with `pieces`.
   visible: store.Table<RunId, Frozen<Run>, store.Unsaved> = store.Table(),
+
+  // When each open run was begun, and the dates of its pieces. They aren't saved, since no request
+  // outlasts a restart.
+  begun: store.Table<RunId, MonotonicTime, store.Unsaved> = store.Table(),
+  piece_dates: store.Table<(RunId, Name), Map<Lead, MonotonicTime>, store.Unsaved> = store.Table(),
 }
 
 pub State is store.Tables
@@ -46,10 +51,16 @@ fn State.open_declaration(self, producer: Str, id: RunId) -> Declaration {
   load.declaration
 }
 
-pub type Change = begin(Declaration) | put(field: Name, Lead, Piece) | commit | abort | drop
+// A piece dates from when the server started to read its line.
+pub type Change =
+  | begin(Declaration)
+  | put(field: Name, Lead, Piece, date: MonotonicTime)
+  | commit
+  | abort
+  | drop
 
 // Every write by a producer goes through here, so these claims also cover one that's added later.
-pub fn State.apply(edit self, producer: Str, id: RunId, change: Change) {
+pub fn State.apply(edit self, producer: Str, id: RunId, change: Change, now: MonotonicTime) {
   // A run belongs to whoever began it, and nobody else can change or remove any part of it.
   claim if (old @loads).row(id) is some(load) and load.producer != producer {
     fails :not_yours and @has_same_run(id, old self)
@@ -75,12 +86,38 @@ pub fn State.apply(edit self, producer: Str, id: RunId, change: Change) {
     every field: Name {
       every lead: Lead {
         @pieces.row((id, field, lead)) == match change {
-          :put(sent_field, sent_lead, piece) if (sent_field, sent_lead) == (field, lead) =>
+          :put(sent_field, sent_lead, piece, _) if (sent_field, sent_lead) == (field, lead) =>
             some(piece)
           else => (old @pieces).row((id, field, lead))
         }
       }
     }
+  }
+
+  // A piece never lands in a run that was begun after its date, or replaces a later piece.
+  claim if succeeds and change is :put(field, lead, _, date) {
+    not (old self).is_late(id, field, lead, date)
+  }
+
+  // That's only the reason given if there's no other.
+  claim if fails :stale {
+    change is :put(field, lead, piece, date)
+      and (old self).is_late(id, field, lead, date)
+      and (old self).allows(producer, id, :put(field, lead, piece, MonotonicTime.distant_future()))
+  }
+
+  // An open run keeps the date of its first BEGIN, and each piece has the date of its own PUT.
+  claim if succeeds and change is :begin(_) | :put(..) {
+    @begun.row(id) == if (old @loads).row(id) is none { some(now) } else { (old @begun).row(id) }
+      and every field: Name {
+        every lead: Lead {
+          @date_of(id, field, lead) == match change {
+            :put(sent_field, sent_lead, _, date) if (sent_field, sent_lead) == (field, lead) =>
+              some(date)
+            else => (old self).date_of(id, field, lead)
+          }
+        }
+      }
   }
 
   // Only a COMMIT commits a run, and only a DROP removes it after that.
@@ -109,8 +146,8 @@ pub fn State.apply(edit self, producer: Str, id: RunId, change: Change) {
   }
 
   match change {
-    :begin(declaration) => @begin(producer, id, declaration)
-    :put(field, lead, piece) => @put(producer, id, field, lead, piece)
+    :begin(declaration) => @begin(producer, id, declaration, now)
+    :put(field, lead, piece, date) => @put(producer, id, field, lead, piece, date)
     :commit => @commit(producer, id)
     :abort => @abort(producer, id)
     :drop => @drop(producer, id)
@@ -125,13 +162,23 @@ spec fn State.allows(self, producer: Str, id: RunId, change: Change) -> Bool {
 
   load.producer == producer and match change {
     :begin(declaration) => not load.is_committed and load.declaration == declaration
-    :put(field, lead, piece) => not load.is_committed
+    :put(field, lead, piece, date) => not load.is_committed
       and load.declaration.fields.has(field)
       and load.declaration.leads.has(lead)
       and piece.values.size == load.declaration.grid.point_count()
+      and not @is_late(id, field, lead, date)
     :abort => not load.is_committed
     :commit | :drop => true
   }
+}
+
+spec fn State.date_of(self, id: RunId, field: Name, lead: Lead) -> MonotonicTime? {
+  (try @piece_dates.row((id, field))).get(lead)
+}
+
+spec fn State.is_late(self, id: RunId, field: Name, lead: Lead, date: MonotonicTime) -> Bool {
+  (@begun.row(id) is some(begun) and begun > date)
+    or (@date_of(id, field, lead) is some(saved) and saved > date)
 }
 
 spec fn State.has_run_of(self, producer: Str, model: Name) -> Bool {
@@ -148,15 +195,17 @@ spec fn State.keeps_name_from(self, producer: Str, model: Name) -> Bool {
 spec fn State.has_same_run(self, id: RunId, was: State) -> Bool {
   @loads.row(id) == was.loads.row(id)
     and @visible.row(id) == was.visible.row(id)
+    and @begun.row(id) == was.begun.row(id)
     and every field: Name {
       every lead: Lead {
         @pieces.row((id, field, lead)) == was.pieces.row((id, field, lead))
+          and @date_of(id, field, lead) == was.date_of(id, field, lead)
       }
     }
 }
 
 // Beginning a run again with the same declaration changes nothing, so a producer can retry.
-fn State.begin(edit self, producer: Str, id: RunId, declaration: Declaration) {
+fn State.begin(edit self, producer: Str, id: RunId, declaration: Declaration, now: MonotonicTime) {
   if @loads.has(id) {
     if @open_declaration(producer, id) != declaration { fail Rejection.conflict }
     return
@@ -165,6 +214,7 @@ fn State.begin(edit self, producer: Str, id: RunId, declaration: Declaration) {
   if not @may_use_name(producer, id.model) { fail Rejection.not_yours }
   if @loads.size() >= max_runs { fail Rejection.full }
   @loads.insert(id, Load { producer, declaration })
+  @begun.put(id, now)
 }
 
 // In older data several producers may share a name, and each of them may go on.
@@ -176,10 +226,24 @@ fn State.may_use_name(self, producer: Str, model: Name) -> Bool {
 }
 
 // Replaces the piece if it has been sent before.
-fn State.put(edit self, producer: Str, id: RunId, field: Name, lead: Lead, piece: Piece) {
+fn State.put(
+  edit self,
+  producer: Str,
+  id: RunId,
+  field: Name,
+  lead: Lead,
+  piece: Piece,
+  date: MonotonicTime,
+) {
   declared = @open_declaration(producer, id)
   if not declared.fields.has(field) or not declared.leads.has(lead) { fail Rejection.undeclared }
   if piece.values.size != declared.grid.point_count() { fail Rejection.wrong_size }
+
+  var dates = @piece_dates.get((id, field)) else Map()
+  if @begun.get(id) is some(begun) and date < begun { fail Rejection.stale }
+  if dates.get(lead) is some(saved) and date < saved { fail Rejection.stale }
+  dates[lead] = date
+  @piece_dates.put((id, field), dates)
   @pieces.put((id, field, lead), piece)
 }
 
@@ -201,6 +265,7 @@ fn State.commit(edit self, producer: Str, id: RunId) {
   if load.is_committed { return }
   @make_visible(id, load.declaration)
   @loads.put(id, Load { ..load, is_committed: true })
+  @forget_dates(id)
 }
 
 // Unlike `drop`, this can't remove a run whose commit succeeded without the producer hearing of it.
@@ -215,6 +280,12 @@ fn State.drop(edit self, producer: Str, id: RunId) {
   @loads.remove(id)
   @visible.remove(id)
   _ = @pieces.remove_range(:under(id))
+  @forget_dates(id)
+}
+
+fn State.forget_dates(edit self, id: RunId) {
+  @begun.remove(id)
+  _ = @piece_dates.remove_range(:under(id))
 }
 
 // Returns each of the producer's runs, and whether it's committed.

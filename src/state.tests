@@ -1,6 +1,8 @@
 import ./arguments
 import ./fixtures { run_of }
 
+const now = MonotonicTime.distant_past()
+
 fn id_of(model: Str) -> RunId {
   arguments.run_id("{model}@2027-01-07T06Z") else panic("a bad model")
 }
@@ -17,8 +19,8 @@ fn one_point() -> Declaration {
 fn two_runs() -> State {
   var state = State {}
   for model in ["done", "done_not"] {
-    state.begin("ann", id_of(model), one_point())
-    state.put("ann", id_of(model), "temp", 0, Piece([1]))
+    state.begin("ann", id_of(model), one_point(), now)
+    state.put("ann", id_of(model), "temp", 0, Piece([1]), now)
   }
 
   state.commit("ann", id_of("done"))
@@ -93,22 +95,28 @@ test "dropping a run removes its pieces, and no others" {
   expect state.pieces.all().keys() == [(id_of("done_not"), "temp", 0)]
 }
 
+test "a run's dates take no room once it's committed or gone" {
+  var state = two_runs()
+  state.abort("ann", id_of("done_not"))
+  expect state.begun.size() == 0 and state.piece_dates.size() == 0
+}
+
 test "a full server takes a new run once an old one is gone" {
   var state = State {}
-  for i in 0..max_runs { state.begin("ann", id_of("m{i}"), one_point()) }
+  for i in 0..max_runs { state.begin("ann", id_of("m{i}"), one_point(), now) }
 
-  expect state.begin("ann", id_of("new"), one_point()) fails :full
-  state.begin("ann", id_of("m0"), one_point())
+  expect state.begin("ann", id_of("new"), one_point(), now) fails :full
+  state.begin("ann", id_of("m0"), one_point(), now)
   state.abort("ann", id_of("m0"))
-  state.begin("ann", id_of("new"), one_point())
+  state.begin("ann", id_of("new"), one_point(), now)
 }
 
 test "a name that's taken gets not_yours even on a full server" {
   var state = State {}
-  for i in 0..max_runs { state.begin("ann", id_of("m{i}"), one_point()) }
+  for i in 0..max_runs { state.begin("ann", id_of("m{i}"), one_point(), now) }
 
-  expect state.begin("bo", RunId { ..id_of("m0"), issued: 0 }, one_point()) fails :not_yours
-  expect state.begin("bo", id_of("m"), one_point()) fails :full
+  expect state.begin("bo", RunId { ..id_of("m0"), issued: 0 }, one_point(), now) fails :not_yours
+  expect state.begin("bo", id_of("m"), one_point(), now) fails :full
 }
 
 test "producers who already share a name may both go on, until one has no run of it left" {
@@ -117,11 +125,11 @@ test "producers who already share a name may both go on, until one has no run of
     state.loads.insert(RunId { model: "ukv", issued }, Load { producer, declaration: one_point() })
   }
 
-  state.begin("ann", RunId { model: "ukv", issued: 2 }, one_point())
-  state.begin("bo", RunId { model: "ukv", issued: 3 }, one_point())
-  expect state.begin("cy", id_of("ukv"), one_point()) fails :not_yours
+  state.begin("ann", RunId { model: "ukv", issued: 2 }, one_point(), now)
+  state.begin("bo", RunId { model: "ukv", issued: 3 }, one_point(), now)
+  expect state.begin("cy", id_of("ukv"), one_point(), now) fails :not_yours
 
   for issued in [1, 3] { state.abort("bo", RunId { model: "ukv", issued }) }
 
-  expect state.begin("bo", id_of("ukv"), one_point()) fails :not_yours
+  expect state.begin("bo", id_of("ukv"), one_point(), now) fails :not_yours
 }

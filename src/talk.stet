@@ -5,6 +5,7 @@ import tasks
 import server/auth_throttle
 import server/config
 import server/listener
+import ./lines { Line }
 import ./producing
 import ./protocol
 import ./readers { Reader }
@@ -44,7 +45,10 @@ pub fn handle_connection(edit connection: listener.Connection, tokens: config.To
   loop {
     connection.mark_idle()  // A shutdown doesn't wait for a connection that is between requests.
     limit = if session.producer is none { max_line_size } else { max_producer_line_size }
-    line = wait_for_client(edit session.reader, () => connection.read_line(limit)) catch :too_long {
+    line = wait_for_client(
+      edit session.reader,
+      () => lines.read(edit connection, limit),
+    ) catch :too_long {
       session.admit()  // With no room, even this request gets `busy`.
       fail listener.EndReason.too_long
     }
@@ -83,7 +87,7 @@ fn wait_for_client<R>(edit reader: Reader, wait: fn() -> R fails listener.EndRea
   })
 }
 
-fn Session.respond(edit self, socket: net.Conn, tokens: config.Tokens, line: [u8]) -> Text {
+fn Session.respond(edit self, socket: net.Conn, tokens: config.Tokens, line: Line) -> Text {
   // Not even a producer's request on the same connection changes what's pinned.
   claim @reader.keeps_runs_of(old @reader) or protocol.parse returned :consult(:pin)
 
@@ -93,16 +97,18 @@ fn Session.respond(edit self, socket: net.Conn, tokens: config.Tokens, line: [u8
     or protocol.parse returned :consult(:use(_))
 
   // What's carried out is the request on this line.
-  claim before producing.respond(_, request) {
-    any protocol.parse(text) returned :produce(parsed) { text == line and parsed == request }
+  claim before producing.respond(_, request, date) {
+    date == line.date and any protocol.parse(text) returned :produce(parsed) {
+      text == line.bytes and parsed == request
+    }
   }
 
   claim before reading.respond(_, request) {
-    any protocol.parse(text) returned :consult(parsed) { text == line and parsed == request }
+    any protocol.parse(text) returned :consult(parsed) { text == line.bytes and parsed == request }
   }
 
   // A connection acts as the owner of a token that it has sent, and as nobody else.
-  claim before producing.respond(producer, _) { old @producer == producer }
+  claim before producing.respond(producer, _, _) { old @producer == producer }
   claim @producer == old @producer
     or any auth_throttle.verify_token_text(_, _, _) returned outcome {
       outcome is :valid(name) and @producer == name
@@ -112,7 +118,7 @@ fn Session.respond(edit self, socket: net.Conn, tokens: config.Tokens, line: [u8
   claim @is_admitted() or fails listener.EndReason.full or fails :bad_token or fails :try_later
 
   @reader.unpin_if_expired(Clock.monotonic())
-  parsed_request = protocol.parse(line) catch rejection {
+  parsed_request = protocol.parse(line.bytes) catch rejection {
     @admit()
     fail rejection
   }
@@ -125,7 +131,8 @@ fn Session.respond(edit self, socket: net.Conn, tokens: config.Tokens, line: [u8
       @seat = none
       "OK {name}"
     }
-    :produce(request) => producing.respond(@producer else fail Rejection.not_signed_in, request)
+    :produce(request) =>
+      producing.respond(@producer else fail Rejection.not_signed_in, request, line.date)
     :consult(request) => reading.respond(edit @reader, request)
   }
 }
