@@ -1,4 +1,5 @@
 // These tests run the real main on a simulated network, disk and clock.
+import runtime
 import tasks
 import server/scenarios {
   checkpoint, close, power_loss, send_sigterm, set_disk_fault, start, wait, write_bytes,
@@ -228,6 +229,26 @@ test "a committed run can be dropped for good, but not aborted" {
     power_loss()
     start([])
     expect send("next reader", "PIN") == "OK 0"
+  })
+}
+
+test "when memory is full, nothing is added, but a request can be repeated and a run removed" {
+  with_server(() => {
+    load_fine()
+    send_all("ann", [begin_m, "PUT {m} t 0 1 1", "PUT {m} t 1 2 2"])
+    runtime.simulate_memory_shortage(true)
+    for (request, reply) in [
+      ("PUT {m} t 0 3 3", "ERR full"),
+      (begin_at("new", 0), "ERR not_saved"),
+      ("COMMIT {m}", "ERR not_saved"),
+      (begin_fine, "ERR committed"),
+      (begin_m, "OK 2"),
+      ("COMMIT {fine}", "OK"),
+      ("ABORT {m}", "OK"),
+      ("DROP {fine}", "OK"),
+    ] {
+      expect send("ann", request) == reply
+    }
   })
 }
 

@@ -1,11 +1,11 @@
 // Carries out a producer's requests. A change gets its reply only once it's safely on disk.
 import cores
-import server/config
 import server/rules
 import server/saved_state
 import ./arguments
 import ./declaration { RunId }
 import ./grid { max_points }
+import ./memory
 import ./protocol { ProducerRequest }
 import ./rejection { Rejection }
 import ./replies
@@ -13,7 +13,7 @@ import ./state { Change, State, database }
 import ./values { Piece }
 
 // Reading and saving a piece briefly takes many times the memory that it keeps.
-const peak_bytes_per_value = 48
+const peak_bytes_per_value = 36
 
 // `date` is when the server started to read the request.
 pub fn respond(producer: Str, request: ProducerRequest, date: MonotonicTime) -> Text {
@@ -48,13 +48,13 @@ pub fn respond(producer: Str, request: ProducerRequest, date: MonotonicTime) -> 
       "{save(producer, id, :begin(declaration))} {declaration.piece_count()}"
     :put(id, field, lead, numbers) =>
       save(producer, id, :put(field, lead, read_piece(numbers), date))
-    :commit(id) => save(producer, id, :commit)
-    :abort(id) => save(producer, id, :abort)
-    :drop(id) => save(producer, id, :drop)
-    :list_missing(id) => {
+    :commit(id) => on_whole_run(id, () => save(producer, id, :commit))
+    :abort(id) => on_whole_run(id, () => save(producer, id, :abort))
+    :drop(id) => on_whole_run(id, () => save(producer, id, :drop))
+    :list_missing(id) => on_whole_run(id, () => {
       missing = database.state().missing_pieces(producer, id)
       replies.listing(missing.map(((field, lead)) => "{field} {lead}"))
-    }
+    })
     :list_loads => {
       replies.listing(database.state().loads_of(producer).map(((id, is_committed)) => {
         "{id.text()} {if is_committed { "committed" } else { "open" }}"
@@ -70,21 +70,36 @@ fn read_piece(numbers: Str) -> Piece {
   // A producer is never told that good values are bad, or that the server is full when it isn't.
   claim succeeds
     or (fails :bad_value and arguments.piece(numbers) is none)
-    or (fails :full and config.has_memory_for_growth returned false)
+    or (fails :full and has_room_for_piece returned false)
     or fails :busy
 
-  most_values = min(numbers.size.ceil_div(2), max_points)
-  if not config.has_memory_for_growth(most_values * peak_bytes_per_value) { fail Rejection.full }
+  if not has_room_for_piece(numbers.size) { fail Rejection.full }
 
   cores.compute(() => arguments.piece(numbers) else fail Rejection.bad_value)
     else fail Rejection.busy
 }
 
+fn has_room_for_piece(text_size: Size) -> Bool {
+  most_values = min(text_size.ceil_div(2), max_points)
+  memory.room_for(:new_piece) >= 0
+    and memory.room_for(:request) >= most_values * peak_bytes_per_value
+}
+
+fn on_whole_run<E>(id: RunId, work: fn() -> Text fails E) -> Text {
+  memory.with_room_for_run(database.state().piece_count(id), work)
+}
+
 // Returns the reply that confirms the change.
 fn save(producer: Str, id: RunId, change: Change) -> Text {
-  // The clock is read inside the change, since a run is only begun when that has its turn.
+  has_room = memory.room_for(:new_run) >= 0
   database.change(rules.no_caller(), (state, _) => {
+    entries = state.run_entries()
+
+    // The clock is read here, since a run is only begun when its change has its turn.
     state.apply(producer, id, change, Clock.monotonic())
+
+    // This comes last, so that a repeat still succeeds, and an invalid request keeps its word.
+    if state.run_entries() > entries and not has_room { fail Rejection.not_saved }
   })
 
   "OK"

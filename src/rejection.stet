@@ -23,6 +23,7 @@ pub type Rejection =
   | rain_falls  // A rain total is below zero, or below the one before it.
   | committed   // The run can no longer be changed.
   | full        // The server has too many runs, or too little memory.
+  | not_saved   // There's no room to begin or commit a run. A failing disk gives this word too.
   | busy        // The server has too much work waiting, or is stopping.
   | no_pin      // Nothing was pinned, or the pin has ended.
   | no_cursor

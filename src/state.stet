@@ -247,6 +247,13 @@ fn State.put(
   @pieces.put((id, field, lead), piece)
 }
 
+pub fn State.piece_count(self, id: RunId) -> Size {
+  @loads.read(id, load => load.declaration.piece_count()) else 0
+}
+
+// This rises when a run is begun, and again when it's committed.
+pub fn State.run_entries(self) -> Int { @loads.size() + @visible.size() }
+
 pub fn State.missing_pieces(self, producer: Str, id: RunId) -> List<(Name, Lead)> {
   declared = @own_load(producer, id).declaration
   var missing = List<(Name, Lead)>()

@@ -34,8 +34,9 @@ def check_restart(point_count):
     server = start(STET_MEMORY=str(LIMIT))
     run_count, value_count = fill(Client(is_producer=True), point_count)
 
-    # Runs get 70% of the limit, less the room to read one more piece.
-    bytes_per_value = (0.7 * LIMIT - 48 * point_count) / value_count
+    # Runs get 66% of the limit, or 70% with the next piece's work, less the room for a removal.
+    room = min(0.66 * LIMIT, 0.7 * LIMIT - 36 * point_count) - (10 << 20)
+    bytes_per_value = room / value_count
     assert bytes_per_value < 5.5, bytes_per_value
     server.kill()
     server.wait()
@@ -47,10 +48,10 @@ def check_restart(point_count):
         rows = reader.fetch_all(f"POINT f{number} 0,0 2027-01-07T00Z", 1)
         assert rows == [f"2027-01-07T00Z 0,0 f{number}={number}:{name_of(number)}+0"], rows
 
-    # The runs take no more room than they did, so dropping a few makes room for another piece.
+    # The runs take no more room than they did, so dropping one makes room for another piece.
+    reader.ask("UNPIN")
     producer = Client(is_producer=True)
-    for number in range(3):
-        producer.ask(f"DROP {name_of(number)}")
+    producer.ask(f"DROP {name_of(0)}")
     producer.ask(f"PUT {name_of(run_count)} f{run_count} 0 {'0 ' * point_count}")
     server.kill()
     server.wait()

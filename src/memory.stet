@@ -1,0 +1,31 @@
+// Shares out the server's memory. Once 75% of it is in use, the runtime stops any request that
+// needs much, and its client is reset. So each use of memory has a ceiling, which leaves room for
+// the later ones, and above them all there's room to remove a run.
+import runtime
+import server/slots
+import ./declaration { max_fields, max_leads }
+import ./rejection { Rejection }
+
+// A ceiling is this share of the limit, less `removal_size`.
+pub table Use | percent: Int {
+  new_piece   | 66
+  new_run     | 68  // Beginning one, or committing it.
+  request     | 70  // What a piece takes while it's being read and saved.
+}
+
+// This was measured for removing a run with the longest names. Committing or listing takes less.
+const work_per_piece = 640
+const removal_size = max_fields * max_leads * work_per_piece
+
+fn limit() -> Size { runtime.read(:memory_limit) else Size.largest() }
+
+// Returns how far the server's runs are below the ceiling. It's negative if they're above it.
+pub fn room_for(use: Use) -> Int {
+  limit() / 100 * use.percent - removal_size - (runtime.read(:memory_long_lived) else 0)
+}
+
+// Work on all of a run's pieces takes turns at the room that's kept for a removal.
+pub fn with_room_for_run<R, E>(piece_count: Size, work: fn() -> R fails E) -> R {
+  size = piece_count * work_per_piece
+  slots.run_when_free_by_size("runs", size, removal_size, forever, work) else fail Rejection.busy
+}
