@@ -2,10 +2,10 @@
 import server/saved_state
 import ./protocol { ReaderRequest }
 import ./readers { Reader }
-import ./replies
+import ./replies { Reply }
 import ./state { State, database }
 
-pub fn respond(edit reader: Reader, request: ReaderRequest) -> Text {
+pub fn respond(edit reader: Reader, request: ReaderRequest) -> Reply {
   // Only PIN looks at the store, so nothing that a producer does can reach another reply.
   claim never uses saved_state.Store except [pin]
   claim request is :pin or (pin never called and reader.keeps_runs_of(old reader))
@@ -33,20 +33,20 @@ pub fn respond(edit reader: Reader, request: ReaderRequest) -> Text {
   claim if Reader.fetch failed :busy { fails :busy }
 
   match request {
-    :pin => pin(edit reader)
+    :pin => :text(pin(edit reader))
     :unpin => {
       reader.unpin()
-      "OK"
+      :text("OK")
     }
-    :use(choice) => replies.listing(reader.choose(choice))
+    :use(choice) => :text(replies.listing(reader.choose(choice)))
     :open(query) => {
       opened = reader.open(query)
-      "OK {opened.id} {opened.hour_count}"
+      :text("OK {opened.id} {opened.hour_count}")
     }
     :fetch(id, max_rows) => replies.batch(reader.fetch(id, max_rows))
     :close(id) => {
       reader.close(id)
-      "OK"
+      :text("OK")
     }
   }
 }

@@ -1,10 +1,24 @@
-// The text of replies, without their last newline.
-import ./declaration { Fields }
-import ./hours
+// The text of replies.
+import ./declaration { Fields, RunId }
+import ./grid { Place }
+import ./hours { Hour }
 import ./readers { Batch }
-import ./stitching { Reading }
-import ./timelines { Row }
+import ./stitching { Gap, Reading }
 import ./values
+
+const part_size = 16 << 10
+
+// A text comes without its last newline.
+pub type Reply = text(Text) | rows(PackedBatch)
+
+// A reply is held for as long as its client takes to read it, and every reader may have one. So
+// rows are packed into an eighth of their text's size, and are written out as they're sent.
+pub type PackedBatch { fields: Fields, sources: List<Text>, rows: List<PackedRow>, is_last: Bool }
+
+data PackedRow { hour: Hour, place: Place, cells: List<Cell> }
+
+// `source` is a position in `sources`.
+type Cell = value(source: u16, first_lead: u16, last_lead: u16, amount: i32) | gap(Gap)
 
 pub fn listing(lines: [Text]) -> Text {
   var reply = "OK {lines.size}"
@@ -13,26 +27,62 @@ pub fn listing(lines: [Text]) -> Text {
   reply
 }
 
-pub fn batch(fetched: Batch) -> Text {
-  var reply = "OK {fetched.rows.size} {if fetched.is_last { "done" } else { "more" }}"
-  for row in fetched.rows { reply.add("\n{row_text(fetched.fields, row)}") }
+pub fn batch(fetched: Batch) -> Reply {
+  var positions = Map<RunId, u16>()
+  rows = fetched.rows.map(row => PackedRow {
+    hour: row.hour,
+    place: row.place,
+    cells: row.readings.map(reading => pack(reading, edit positions)),
+  })
 
-  reply
+  sources = positions.map((run, _) => run.text())
+  :rows(PackedBatch { fields: fetched.fields, sources, rows, is_last: fetched.is_last })
 }
 
-fn row_text(fields: Fields, row: Row) -> Text {
+// The largest amount is a wind's speed, which is under 1,500,000,000 thousandths.
+fn pack(reading: Reading, edit positions: Map<RunId, u16>) -> Cell {
+  match reading {
+    :gap(gap) => :gap(gap)
+    :value(run, sample) => {
+      source = positions.get_or_insert(run, u16(positions.size))
+      :value(source, u16(sample.first_lead), u16(sample.last_lead), i32(sample.amount))
+    }
+  }
+}
+
+// Gives `send` the whole reply, in one or more parts.
+pub fn Reply.write<E>(self, send: fn(Str) fails E) {
+  match self {
+    :text(text) => send("{text}\n")
+    :rows(packed) => {
+      var part = "OK {packed.rows.size} {if packed.is_last { "done" } else { "more" }}\n"
+      for row in packed.rows {
+        if part.size >= part_size {
+          send(part)
+          part.clear()
+        }
+
+        part.add("{packed.row_text(row)}\n")
+      }
+
+      send(part)
+    }
+  }
+}
+
+fn PackedBatch.row_text(self, row: PackedRow) -> Text {
   var line = "{hours.format(row.hour)} {row.place.text()}"
-  for f, field in fields { line.add(" {field}={reading_text(row.readings[f])}") }
+  for f, field in @fields { line.add(" {field}={@cell_text(row.cells[f])}") }
 
   line
 }
 
-fn reading_text(reading: Reading) -> Text {
-  match reading {
+fn PackedBatch.cell_text(self, cell: Cell) -> Text {
+  match cell {
     :gap(gap) => "gap:{gap.name}"
-    :value(source, sample) => {
-      last = if sample.last_lead == sample.first_lead { "" } else { "..{sample.last_lead}" }
-      "{values.format(sample.amount)}:{source.text()}+{sample.first_lead}{last}"
+    :value(source, first_lead, last_lead, amount) => {
+      last = if last_lead == first_lead { "" } else { "..{last_lead}" }
+      "{values.format(amount)}:{@sources[source]}+{first_lead}{last}"
     }
   }
 }

@@ -11,6 +11,7 @@ import ./protocol
 import ./readers { Reader }
 import ./reading
 import ./rejection { Rejection }
+import ./replies { Reply }
 import ./seating { Seat, Seating }
 
 const max_line_size = 64 << 10
@@ -55,22 +56,22 @@ pub fn handle_connection(edit connection: listener.Connection, tokens: config.To
 
     // Only a connection that hasn't sent a request yet may be ended to make room for another.
     connection.evict_when_full = :never
-    reply = session.respond(connection.socket, tokens, line) catch e {
+    reply: Reply = session.respond(connection.socket, tokens, line) catch e {
       match e {
         Rejection(reason) => {
           if reason.ends_connection() { return connection.send("ERR {reason.name}\n") }
-          "ERR {reason.name}"
+          :text("ERR {reason.name}")
         }
         error.Error(failure) => {
           Log.line("can't save a change: {failure}")
-          if failure.had_no_effect() { "ERR not_saved" } else { "ERR maybe_saved" }
+          :text(if failure.had_no_effect() { "ERR not_saved" } else { "ERR maybe_saved" })
         }
         listener.EndReason(reason) => fail reason
       }
     }
 
     wait_for_client(edit session.reader, () => {
-      connection.send("{reply}\n")
+      reply.write(part => connection.send(part))
       connection.flush()  // The next request may have arrived already, and may wait for the disk.
     })
   }
@@ -87,7 +88,7 @@ fn wait_for_client<R>(edit reader: Reader, wait: fn() -> R fails listener.EndRea
   })
 }
 
-fn Session.respond(edit self, socket: net.Conn, tokens: config.Tokens, line: Line) -> Text {
+fn Session.respond(edit self, socket: net.Conn, tokens: config.Tokens, line: Line) -> Reply {
   // Not even a producer's request on the same connection changes what's pinned.
   claim @reader.keeps_runs_of(old @reader) or protocol.parse returned :consult(:pin)
 
@@ -129,10 +130,12 @@ fn Session.respond(edit self, socket: net.Conn, tokens: config.Tokens, line: Lin
       name = token_owner(socket, tokens, token)
       @producer = name
       @seat = none
-      "OK {name}"
+      :text("OK {name}")
     }
-    :produce(request) =>
-      producing.respond(@producer else fail Rejection.not_signed_in, request, line.date)
+    :produce(request) => {
+      producer = @producer else fail Rejection.not_signed_in
+      :text(producing.respond(producer, request, line.date))
+    }
     :consult(request) => reading.respond(edit @reader, request)
   }
 }
