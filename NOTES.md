@@ -19,6 +19,7 @@ None.
 13. A wind speed that's worked out for me is never negative, and is the nearest thousandth to the square root of u² + v². Both components come from the one run that it names.
 14. Asking for `wind_speed` changes no other cell in my row.
 15. I can always remove a run that the server accepted from me, under the same memory limit.
+16. Nobody else's fetch costs me my connection, my pin or an hour.
 
 ## Other rules
 - The finest run is preferred, then the latest, so an old detailed run beats a new coarse one until it ends or its producer drops it, unless the reader chooses otherwise. A grid of one point or one row counts as having the step that it declares, which is 1° by default.

@@ -1,6 +1,7 @@
 // Shares out the server's memory. Once 75% of it is in use, the runtime stops any request that
 // needs much, and its client is reset. So each use of memory has a ceiling, which leaves room for
-// the later ones, and above them all there's room to remove a run.
+// the later ones, and above them all there's room to remove a run. That leaves 5% for the rows that
+// are being worked out, and for the little that each connection needs.
 import runtime
 import server/slots
 import ./declaration { max_fields, max_leads }
@@ -29,3 +30,18 @@ pub fn with_room_for_run<R, E>(piece_count: Size, work: fn() -> R fails E) -> R 
   size = piece_count * work_per_piece
   slots.run_when_free_by_size("runs", size, removal_size, forever, work) else fail Rejection.busy
 }
+
+// A row's readings are made on a helper thread, and are then copied from it.
+const work_per_cell = 256
+
+// Large fetches take turns at a 64th of the limit. A turn ends before the reply is sent, so it
+// never waits for a client. Returns none if the wait or the work is cut short.
+pub fn with_room_for_rows<R>(cell_count: Size, work: fn() -> R?) -> R? {
+  size = cell_count * work_per_cell
+  if size <= 64 << 10 { return work() }
+  try slots.run_when_free_by_size("rows", size, limit() / 64, forever, work)
+}
+
+// The runtime also holds the requests from one address to a share of the memory. The ceilings take
+// the place of that for a producer, so readers at its address can't use its share up.
+pub fn leave_address_share() { runtime.set_tenant(0) }

@@ -2,6 +2,7 @@
 import cores
 import ./choices { Choice }
 import ./declaration { Fields }
+import ./memory
 import ./rejection { Rejection }
 import ./runs { Run }
 import ./stitching { Lineup }
@@ -160,16 +161,14 @@ pub fn Reader.fetch(edit self, id: Int, max_rows: Int) -> Batch {
   edit pin = @pin else fail Rejection.no_pin
   edit cursor = pin.cursors.get(id) else fail Rejection.no_cursor
 
-  // With hundreds of runs this can take a second, and other clients mustn't wait for it. It works
-  // on a copy, so that no hour is lost if it's stopped.
-  (advanced, rows) = cores.compute(() => {
-    var ahead = copy cursor
-    fetched = ahead.fetch(pin.lineup, min(max_rows, max_rows_per_fetch))
-    (ahead, fetched)
+  // With hundreds of runs this can take a second, and other clients mustn't wait for it. The cursor
+  // only moves afterward, so that no hour is lost if it's stopped.
+  count = min(min(max_rows, max_rows_per_fetch), cursor.hours_left())
+  rows = memory.with_room_for_rows(count * cursor.query.fields.size, () => {
+    cores.compute(() => cursor.next_rows(pin.lineup, count))
   }) else fail Rejection.busy
 
-  cursor = advanced
-
+  cursor.advance(count)
   batch = Batch { fields: cursor.query.fields, rows, is_last: cursor.hours_left() == 0 }
   if batch.is_last { pin.cursors.swap_remove(id) }
   batch

@@ -6,6 +6,7 @@ import server/auth_throttle
 import server/config
 import server/listener
 import ./lines { Line }
+import ./memory
 import ./producing
 import ./protocol
 import ./readers { Reader }
@@ -130,6 +131,7 @@ fn Session.respond(edit self, socket: net.Conn, tokens: config.Tokens, line: Lin
       name = token_owner(socket, tokens, token)
       @producer = name
       @seat = none
+      memory.leave_address_share()
       :text("OK {name}")
     }
     :produce(request) => {

@@ -29,18 +29,22 @@ pub spec fn Cursor.next_hour(self) -> Int { @query.first + @fetched }
 
 pub fn Cursor.hours_left(self) -> Int { @query.last + 1 - @query.first - @fetched }
 
-pub fn Cursor.fetch(edit self, lineup: Lineup, max_rows: Size) -> List<Row> {
-  // It goes on from where the last fetch stopped, and stops short only after the last hour.
-  claim @query == old @query and @choice == old @choice and @fetched == old @fetched + result.size
-  claim result.size == min(max_rows, @query.last + 1 - @query.first - old @fetched)
-  claim every i, row in result { row.hour == @query.first + old @fetched + i }
+pub fn Cursor.next_rows(self, lineup: Lineup, count: Size) -> List<Row> {
+  require count <= @hours_left()
+
+  // It goes on from where the last fetch stopped.
+  claim result.size == count
+  claim every i, row in result { row.hour == @query.first + @fetched + i }
   claim every row in result { answers(row, @query, @choice, lineup) }
 
-  start = @query.first + @fetched
-  rows =
-    List.filled_by(min(max_rows, @hours_left()), i => row_at(@query, @choice, lineup, start + i))
-  @fetched += rows.size
-  rows
+  List.filled_by(count, i => row_at(@query, @choice, lineup, @query.first + @fetched + i))
+}
+
+pub fn Cursor.advance(edit self, count: Size) {
+  require count <= @hours_left()
+  claim @query == old @query and @choice == old @choice and @fetched == old @fetched + count
+
+  @fetched += count
 }
 
 pub spec fn answers(row: Row, query: Query, choice: Choice, lineup: Lineup) -> Bool {

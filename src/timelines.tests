@@ -1,5 +1,11 @@
 import ./fixtures { place, run_of }
 
+fn Cursor.fetch(edit self, lineup: Lineup, max_rows: Size) -> List<Row> {
+  rows = @next_rows(lineup, min(max_rows, @hours_left()))
+  @advance(rows.size)
+  rows
+}
+
 test "however it's fetched, a timeline has each hour once, with the same readings" (
   sizes: List<u8>,
 ) {
