@@ -1,0 +1,61 @@
+#!/usr/bin/env python3
+"""Sends lines of drawn lengths to servers that are ever fuller, from one producer and from several.
+Each gets a true answer, on a connection that stays open."""
+import random
+import shutil
+from concurrent.futures import ThreadPoolExecutor
+
+from support.crowds import until_not_busy
+from support.loads import ISSUED, commit_fillers, grid_of
+from support.server import Client, start
+
+rng = random.Random(2027)
+MAX_LINE = 32 << 20
+
+
+def drawn_request(producer, run):
+    """Returns a line, and the replies that it may get."""
+    point_count = rng.choice([2_000_000, int(2 ** rng.uniform(10, 20.9))])
+    numbers = rng.choice(["0 ", "273.15 ", "-999999.999 ", "-000999999.999  "]) * point_count
+    producer.reply_to(f"ABORT {run}")
+    producer.ask(f"BEGIN {run} {grid_of(point_count)} hours=0 fields=t")
+    line, replies = rng.choice([
+        (f"PUT {run} t 0 {numbers}", ["OK", "full"]),
+        (f"PUT {run} t 0 {numbers}".ljust(MAX_LINE), ["OK", "full"]),
+        (f"PUT {run} t 0 {numbers}x", ["bad_value", "full"]),
+        (f"PUT {run} T 0 {numbers}", ["bad_fields"]),
+        (f"UNPIN {numbers}", ["bad_arguments", "full"]),
+    ])
+    return line, replies
+
+
+def check_alone(producer, line, replies):
+    reply = producer.reply_to(line)
+    assert reply and reply[-1] in replies, (line[:50], len(line), reply)
+
+
+def check_among_others(producer, line, replies):
+    reply = until_not_busy(lambda: producer.reply_to(line))
+    assert reply and reply[-1] in replies, (line[:50], len(line), reply)
+
+
+def check(megabytes):
+    print(f"{megabytes}M", flush=True)
+    server = start(STET_MEMORY=f"{megabytes}M")
+    producers = [Client(is_producer=True) for _ in range(8)]
+    step = megabytes // 20
+    for first in range(0, 5 * step, step):
+        for check_one, count in [(check_alone, 1), (check_among_others, len(producers))]:
+            requests = [drawn_request(producers[i], f"p{i}@{ISSUED}") for i in range(count)]
+            with ThreadPoolExecutor(count) as pool:
+                list(pool.map(check_one, producers, *zip(*requests)))
+        commit_fillers(producers[0], range(first, first + step))
+
+    assert producers[0].reply_to("x" * (MAX_LINE + 1)) == ["ERR", "too_long"]
+    server.kill()
+    server.wait()
+    shutil.rmtree("data")
+
+
+for size in [64, rng.randint(65, 256), 512]:
+    check(size)
