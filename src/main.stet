@@ -9,6 +9,7 @@ import server/config
 import server/listener
 import server/rules
 import server/saved_state
+import ./holds { Holds, Ledger }
 import ./producing
 import ./seating { Seating, Seats }
 import ./state { database }
@@ -33,7 +34,7 @@ fn run(limits: listener.Options) {
       state.restore_visible()
     })
 
-    with Seating = Seats(limits.effective_max_connections()) {
+    with Seating = Seats(limits.effective_max_connections()), Holds = Ledger() {
       database.upkeep().run(() => serve(options.listen, limits, tokens))
     }
   }

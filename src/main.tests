@@ -79,6 +79,26 @@ test "only a producer may send a long line" {
   })
 }
 
+test "a producer's line reads the same wherever its end falls, and with either ending" {
+  (size, ending) = (each(65_534..=65_538) + each(0, 65_536), each("", "\r"))
+  with_server(() => {
+    sign_in("ann")
+    put = "PUT {m} t 0 1".pad_end(size - 3) + " 22{ending}"
+    send_all("ann", [begin_m, put, "PUT {m} t 1 0 0", "COMMIT {m}"])
+    expect_listing("PIN", [m])
+    expect cells_at(0, "t", "0,1") == "t=22:{m}+0"
+  })
+}
+
+test "a long line has two minutes to arrive, however steadily it comes" {
+  with_server(() => {
+    sign_in("ann")
+    start_line("ann", "PUT {m} t 0")
+    is_closed = List.filled_by(3, _ => write_bytes("ann", " 1".repeat(40_000), 50s).is_closed())
+    expect is_closed == [false, false, true]
+  })
+}
+
 test "a shutdown doesn't wait for an idle client" {
   with_server(() => {
     expect send("a", "BEGIN") == "ERR bad_arguments"
@@ -239,6 +259,9 @@ test "when memory is full, nothing is added, but a request can be repeated and a
     runtime.simulate_memory_shortage(true)
     for (request, reply) in [
       ("PUT {m} t 0 3 3", "ERR full"),
+      ("PUT {m} t 0{" 3".repeat(100_000)}", "ERR full"),
+      ("PUT {m} t x{" 3".repeat(100_000)}", "ERR bad_hours"),
+      ("PUT {m} t 0", "ERR bad_arguments"),
       (begin_at("new", 0), "ERR not_saved"),
       ("COMMIT {m}", "ERR not_saved"),
       (begin_fine, "ERR committed"),

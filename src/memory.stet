@@ -11,7 +11,7 @@ import ./rejection { Rejection }
 pub table Use | percent: Int {
   new_piece   | 66
   new_run     | 68  // Beginning one, or committing it.
-  request     | 70  // What a piece takes while it's being read and saved.
+  request     | 70  // What pieces take while they're being read and saved.
 }
 
 // This was measured for removing a run with the longest names. Committing or listing takes less.
@@ -24,6 +24,8 @@ fn limit() -> Size { runtime.read(:memory_limit) else Size.largest() }
 pub fn room_for(use: Use) -> Int {
   limit() / 100 * use.percent - removal_size - (runtime.read(:memory_long_lived) else 0)
 }
+
+pub fn is_full() -> Bool { room_for(:new_piece) < 0 }
 
 // Work on all of a run's pieces takes turns at the room that's kept for a removal.
 pub fn with_room_for_run<R, E>(piece_count: Size, work: fn() -> R fails E) -> R {

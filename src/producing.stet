@@ -4,16 +4,12 @@ import server/rules
 import server/saved_state
 import ./arguments
 import ./declaration { RunId }
-import ./grid { max_points }
 import ./memory
 import ./protocol { ProducerRequest }
 import ./rejection { Rejection }
 import ./replies
 import ./state { Change, State, database }
 import ./values { Piece }
-
-// Reading and saving a piece briefly takes many times the memory that it keeps.
-const peak_bytes_per_value = 36
 
 // `date` is when the server started to read the request.
 pub fn respond(producer: Str, request: ProducerRequest, date: MonotonicTime) -> Text {
@@ -63,26 +59,19 @@ pub fn respond(producer: Str, request: ProducerRequest, date: MonotonicTime) -> 
   }
 }
 
-// Without the check, a piece that nearly fits would end the connection with no reply.
 fn read_piece(numbers: Str) -> Piece {
   claim if succeeds { arguments.piece(numbers) == result }
 
   // A producer is never told that good values are bad, or that the server is full when it isn't.
   claim succeeds
     or (fails :bad_value and arguments.piece(numbers) is none)
-    or (fails :full and has_room_for_piece returned false)
+    or (fails :full and memory.is_full returned true)
     or fails :busy
 
-  if not has_room_for_piece(numbers.size) { fail Rejection.full }
+  if memory.is_full() { fail Rejection.full }
 
   cores.compute(() => arguments.piece(numbers) else fail Rejection.bad_value)
     else fail Rejection.busy
-}
-
-fn has_room_for_piece(text_size: Size) -> Bool {
-  most_values = min(text_size.ceil_div(2), max_points)
-  memory.room_for(:new_piece) >= 0
-    and memory.room_for(:request) >= most_values * peak_bytes_per_value
 }
 
 fn on_whole_run<E>(id: RunId, work: fn() -> Text fails E) -> Text {

@@ -24,7 +24,7 @@ pub type Rejection =
   | committed   // The run can no longer be changed.
   | full        // The server has too many runs, or too little memory.
   | not_saved   // There's no room to begin or commit a run. A failing disk gives this word too.
-  | busy        // The server has too much work waiting, or is stopping.
+  | busy        // Other requests have the room that this one needs, or the server is stopping.
   | no_pin      // Nothing was pinned, or the pin has ended.
   | no_cursor
   | too_many_cursors

@@ -5,6 +5,7 @@ import tasks
 import server/auth_throttle
 import server/config
 import server/listener
+import ./holds { Hold }
 import ./lines { Line }
 import ./memory
 import ./producing
@@ -14,11 +15,6 @@ import ./reading
 import ./rejection { Rejection }
 import ./replies { Reply }
 import ./seating { Seat, Seating }
-
-const max_line_size = 64 << 10
-
-// Room for the largest grid, with every value at its longest.
-const max_producer_line_size = 32 << 20
 
 pub const options: listener.Options = listener.Options {
   idle_timeout: 5m,
@@ -46,10 +42,11 @@ pub fn handle_connection(edit connection: listener.Connection, tokens: config.To
   var session = Session { reader: Reader() }
   loop {
     connection.mark_idle()  // A shutdown doesn't wait for a connection that is between requests.
-    limit = if session.producer is none { max_line_size } else { max_producer_line_size }
+    hold = Hold(:request)   // It lasts as long as the line does.
+    is_producer = session.producer is not none
     line = wait_for_client(
       edit session.reader,
-      () => lines.read(edit connection, limit),
+      () => lines.read(edit connection, is_producer, hold),
     ) catch :too_long {
       session.admit()  // With no room, even this request gets `busy`.
       fail listener.EndReason.too_long
@@ -105,6 +102,11 @@ fn Session.respond(edit self, socket: net.Conn, tokens: config.Tokens, line: Lin
     }
   }
 
+  // No part of a line that was refused is carried out.
+  claim if line.refusal is not none {
+    fails and producing.respond never called and reading.respond never called
+  }
+
   claim before reading.respond(_, request) {
     any protocol.parse(text) returned :consult(parsed) { text == line.bytes and parsed == request }
   }
@@ -120,7 +122,7 @@ fn Session.respond(edit self, socket: net.Conn, tokens: config.Tokens, line: Lin
   claim @is_admitted() or fails listener.EndReason.full or fails :bad_token or fails :try_later
 
   @reader.unpin_if_expired(Clock.monotonic())
-  parsed_request = protocol.parse(line.bytes) catch rejection {
+  parsed_request = line.request() catch rejection {
     @admit()
     fail rejection
   }
