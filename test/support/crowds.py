@@ -34,10 +34,13 @@ def until_not_busy(attempt):
 class Reader(Client):
     """It waits `pause` seconds before it reads a reply to FETCH."""
 
-    def __init__(self, pause=0.3):
-        super().__init__()
+    def __init__(self, pause=0.3, is_producer=False):
+        super().__init__(is_producer)
         self.pause = pause
         self.listing("PIN")
+        self.open_point()
+
+    def open_point(self):
         self.cursor, self.lead = self.ask(POINT)[0], 0
 
     def try_fetch(self):
@@ -53,7 +56,7 @@ class Reader(Client):
             assert (row := self.replies.readline()) == wide_row(lead), (lead, row[:100])
         self.lead += count
         if count < 240:
-            self.cursor, self.lead = self.ask(POINT)[0], 0
+            self.open_point()
 
 
 @contextlib.contextmanager

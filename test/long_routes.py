@@ -1,0 +1,66 @@
+#!/usr/bin/env python3
+"""Has readers keep as many of the longest routes as they can, on servers that are ever fuller."""
+import shutil
+
+from support.crowds import FIELDS, Reader, fetching, hour, until_not_busy
+from support.loads import ISSUED, LONG_FIELDS, Loader, commit_fillers, commit_wide_run
+from support.server import Client, start
+
+STATIONS = f"{'s' * 32}@{ISSUED}"
+
+
+def route(waypoint_count):
+    return f"ROUTE {FIELDS} {' '.join(f'0,0@{hour(lead)}' for lead in range(waypoint_count))}"
+
+
+LONGEST, PRODUCERS_LONGEST = route(3300), route(1_750_000)
+
+
+def open_route(reader, request=LONGEST):
+    """Returns whether there was room. If so, the reader fetches from the route from now on."""
+    reply = reader.reply_to(request)
+    if reply[:1] == ["OK"]:
+        reader.cursor = reply[1]
+    else:
+        assert reply == ["ERR", "busy"] or (reply == ["ERR", "full"] and request != LONGEST), reply
+    return reply[0] == "OK"
+
+
+def check(megabytes, filler_count):
+    """Returns whether all of the routes had room."""
+    print(f"{megabytes}M, with up to {filler_count} fillers", flush=True)
+    server = start(STET_MEMORY=f"{megabytes}M")
+    producer = Client(is_producer=True)
+    commit_wide_run(producer)
+    assert not Loader(4).load(STATIONS, 1, LONG_FIELDS, 512)
+    is_full = commit_fillers(producer, range(filler_count)) < filler_count
+
+    signed_in = Reader(pause=0, is_producer=True)
+    readers = [Reader() for _ in range(megabytes // 4 - 9)]
+    opened = []
+    for reader in readers:
+        reader.ask(f"CLOSE {reader.cursor}")
+        opened += [open_route(reader) for _ in range(8)]
+        if not opened[-1]:
+            reader.open_point()
+
+    with fetching(readers):
+        assert is_full or commit_fillers(producer, [filler_count]) == 1
+        producer.ask(f"DROP {STATIONS}")
+
+    # Their room is free once they've gone, and a route may be far longer after AUTH.
+    assert until_not_busy(lambda: signed_in.reply_to(LONGEST))[0] == "OK"
+    for _ in range(6):
+        if open_route(signed_in, PRODUCERS_LONGEST):
+            signed_in.lead = 0
+            signed_in.fetch()
+    server.kill()
+    server.wait()
+    shutil.rmtree("data")
+    return all(opened)
+
+
+assert check(512, 60)
+check(512, 75)
+check(512, 400)
+check(128, 400)
