@@ -92,6 +92,7 @@ pub fn route(text: Str) -> Route? {
     waypoints.push(Waypoint { place: try place(position), time: try hours.parse_minute(try time) })
   }
 
+  waypoints.shrink_to_fit()
   Route.of(waypoints)
 }
 

@@ -5,6 +5,8 @@ import server/scenarios {
   checkpoint, close, power_loss, send_sigterm, set_disk_fault, start, wait, write_bytes,
 }
 
+import ./hours
+
 with scenarios
 
 const fine = "fine@2027-01-07T06Z"
@@ -537,6 +539,16 @@ test "a timeline can be any length, but cursors and batches are limited" {
     expect send("reader", open_seven) == "ERR too_many_cursors"
     send_all("reader", ["CLOSE 1", open_seven])
     expect send("reader", "CLOSE 1") == "ERR no_cursor"
+  })
+}
+
+test "a server that has filled past its ceilings can still be read along a long route" {
+  with_server(() => {
+    waypoints = List.filled_by(3000, i => "0,0@{hours.format(i)}")
+    open = "ROUTE temp {waypoints.join(" ")}"
+    runtime.simulate_memory_shortage(true)
+    expect send("reader", "PIN") == "OK 0"
+    expect send("reader", open) == "OK 1 3000"
   })
 }
 

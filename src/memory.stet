@@ -11,6 +11,7 @@ import ./rejection { Rejection }
 pub table Use | percent: Int {
   new_piece   | 66
   new_run     | 68  // Beginning one, or committing it.
+  long_route  | 68  // It leaves some room for pieces.
   request     | 70  // What pieces take while they're being read and saved.
 }
 
@@ -22,7 +23,10 @@ fn limit() -> Size { runtime.read(:memory_limit) else Size.largest() }
 
 // Returns how far the server's runs are below the ceiling. It's negative if they're above it.
 pub fn room_for(use: Use) -> Int {
-  limit() / 100 * use.percent - removal_size - (runtime.read(:memory_long_lived) else 0)
+  room = limit() / 100 * use.percent - removal_size - (runtime.read(:memory_long_lived) else 0)
+
+  // However full the server is, its runs can be read along a few long routes at a time.
+  if use is :long_route { max(room, limit() / 200) } else { room }
 }
 
 pub fn is_full() -> Bool { room_for(:new_piece) < 0 }

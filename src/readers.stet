@@ -88,6 +88,10 @@ pub fn Reader.choose(edit self, take choice: Choice) -> List<Text> {
 
 pub fn Reader.pin_end(self) -> MonotonicTime? { @pin?.ends }
 
+pub fn Reader.route_memory(self) -> Size {
+  (@pin else return 0).cursors.map((_, cursor) => cursor.query.route_memory()).sum()
+}
+
 pub fn Reader.unpin(edit self) { @pin = none }
 
 pub fn Reader.unpin_if_expired(edit self, now: MonotonicTime) {

@@ -15,6 +15,7 @@ import ./reading
 import ./rejection { Rejection }
 import ./replies { Reply }
 import ./seating { Seat, Seating }
+import ./timelines { Query }
 
 pub const options: listener.Options = listener.Options {
   idle_timeout: 5m,
@@ -24,7 +25,7 @@ pub const options: listener.Options = listener.Options {
   memory_per_connection: 2 << 20,  // a reader's cursors and its largest reply
 }
 
-type Session { producer: Text? = none, seat: Seat? = none, reader: Reader }
+type Session { producer: Text? = none, seat: Seat? = none, reader: Reader, routes: Hold }
 
 pub fn handle_connection(edit connection: listener.Connection, tokens: config.Tokens) {
   // No other rejection costs a client its connection, and so its pin. That includes `busy`.
@@ -39,13 +40,13 @@ pub fn handle_connection(edit connection: listener.Connection, tokens: config.To
     Session.admit failed _ or wait_for_client failed _ or listener.Connection.send failed _
   }
 
-  var session = Session { reader: Reader() }
+  var session = Session { reader: Reader(), routes: Hold(:long_route) }
   loop {
     connection.mark_idle()  // A shutdown doesn't wait for a connection that is between requests.
     hold = Hold(:request)   // It lasts as long as the line does.
     is_producer = session.producer is not none
     line = wait_for_client(
-      edit session.reader,
+      edit session,
       () => lines.read(edit connection, is_producer, hold),
     ) catch :too_long {
       session.admit()  // With no room, even this request gets `busy`.
@@ -68,7 +69,8 @@ pub fn handle_connection(edit connection: listener.Connection, tokens: config.To
       }
     }
 
-    wait_for_client(edit session.reader, () => {
+    session.free_ended_routes()
+    wait_for_client(edit session, () => {
       reply.write(part => connection.send(part))
       connection.flush()  // The next request may have arrived already, and may wait for the disk.
     })
@@ -77,11 +79,12 @@ pub fn handle_connection(edit connection: listener.Connection, tokens: config.To
 
 // Ends the pin on time, however long the client takes, since it may be keeping dropped runs in
 // memory.
-fn wait_for_client<R>(edit reader: Reader, wait: fn() -> R fails listener.EndReason) -> R {
-  ends = reader.pin_end() else return wait()
-  tasks.cancel_when_with(edit reader, wait, lent => {
+fn wait_for_client<R>(edit session: Session, wait: fn() -> R fails listener.EndReason) -> R {
+  ends = session.reader.pin_end() else return wait()
+  tasks.cancel_when_with(edit session, wait, lent => {
     if tasks.sleep(ends - Clock.monotonic()) is not :woke { return }
-    lent.unpin()
+    lent.reader.unpin()
+    lent.free_ended_routes()
     _ = tasks.sleep(forever)  // Returning would cancel the wait.
   })
 }
@@ -140,9 +143,19 @@ fn Session.respond(edit self, socket: net.Conn, tokens: config.Tokens, line: Lin
       producer = @producer else fail Rejection.not_signed_in
       :text(producing.respond(producer, request, line.date))
     }
-    :consult(request) => reading.respond(edit @reader, request)
+    :consult(request) => {
+      if request is :open(query) { @hold_route(query) }
+      reading.respond(edit @reader, request)
+    }
   }
 }
+
+// A cursor's route is kept for as long as its reader likes.
+fn Session.hold_route(self, query: Query) {
+  if not @routes.grow_to(@reader.route_memory() + query.route_memory()) { fail Rejection.busy }
+}
+
+fn Session.free_ended_routes(self) { @routes.shrink_to(@reader.route_memory()) }
 
 fn Session.is_admitted(self) -> Bool { @producer is not none or @seat is not none }
 

@@ -9,6 +9,14 @@ import ./stitching { Lineup, Reading }
 // Both hours are included.
 pub data Query { fields: Fields, route: Route, first: Hour, last: Hour } where first <= last
 
+const bytes_per_waypoint = 24
+const max_short_route = 200
+
+// A short route is part of what each connection is allowed, so it doesn't count.
+pub fn Query.route_memory(self) -> Size {
+  if @route.size <= max_short_route { 0 } else { @route.size * bytes_per_waypoint }
+}
+
 // There's a reading for each of the query's fields, in the same order.
 pub data Row { hour: Hour, place: Place, readings: List<Reading> }
 
