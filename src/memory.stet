@@ -7,7 +7,7 @@ import server/slots
 import ./declaration { max_fields, max_leads }
 import ./rejection { Rejection }
 
-// A ceiling is this share of the limit, less `removal_size`.
+// A ceiling is this share of the limit, less `kept_size`.
 pub table Use | percent: Int {
   new_piece   | 66
   new_run     | 68  // Beginning one, or committing it.
@@ -19,11 +19,19 @@ pub table Use | percent: Int {
 const work_per_piece = 640
 const removal_size = max_fields * max_leads * work_per_piece
 
+// Under a small limit, 5% isn't enough for even one large fetch.
+const kept_size = removal_size + (4 << 20)
+
 fn limit() -> Size { runtime.read(:memory_limit) else Size.largest() }
+
+// Under a very small limit, some of the program's code counts too.
+fn lasting_size() -> Int {
+  (runtime.read(:memory_long_lived) else 0) + (runtime.read(:code_memory) else 0)
+}
 
 // Returns how far the server's runs are below the ceiling. It's negative if they're above it.
 pub fn room_for(use: Use) -> Int {
-  room = limit() / 100 * use.percent - removal_size - (runtime.read(:memory_long_lived) else 0)
+  room = limit() / 100 * use.percent - kept_size - lasting_size()
 
   // However full the server is, its runs can be read along a few long routes at a time.
   if use is :long_route { max(room, limit() / 200) } else { room }

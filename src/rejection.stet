@@ -22,7 +22,7 @@ pub type Rejection =
   | incomplete  // Some of the run's pieces haven't been sent.
   | rain_falls  // A rain total is below zero, or below the one before it.
   | committed   // The run can no longer be changed.
-  | full        // The server has too many runs, or too little memory.
+  | full        // The server has too many runs, or they take too much of its memory.
   | not_saved   // There's no room to begin or commit a run. A failing disk gives this word too.
   | busy        // Other requests have the room that this one needs, or the server is stopping.
   | no_pin      // Nothing was pinned, or the pin has ended.

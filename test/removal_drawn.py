@@ -41,5 +41,5 @@ def fill():
         assert reply[:1] == ["OK"] or reply == ["ERR", "not_saved"], (request[:60], reply)
 
 
-for megabytes in [24, 32] + [rng.randint(33, 96) for _ in range(3)]:
+for megabytes in [28, 32] + [rng.randint(33, 96) for _ in range(3)]:
     check_emptying(f"{megabytes}M", fill)
