@@ -1,7 +1,7 @@
 # Notes
 
 ## Open questions
-None.
+- Should readers' long routes have a fixed share of memory? Today they may use the room that runs haven't, so that 119 readers can each keep eight at `512M`. While they do, a large `PUT` gets `busy`, and so does a small one once loading has used the 2% that routes leave. That bends rule 10 until their cursors end. A fixed share would keep it whole, but would refuse such routes even on an empty server.
 
 ## Rules that must always hold
 1. I never see a run until all of its declared fields and hours are there and its producer has committed it.
@@ -44,8 +44,8 @@ None.
 - Repeating `COMMIT`, or `BEGIN` with the same declaration while the run is open, succeeds and changes nothing. Repeating `ABORT` or `DROP` gets `no_run`.
 - If older data has several producers with runs of one model, each may begin more for as long as it has one.
 - A dropped run's name can be used again, by any producer who may use its model's name. A reader who pinned the old run still gets the old values under that name.
-- Open runs count toward the 500, and never expire. Producers have no quotas, so one can fill that limit or the memory. A `PUT` that has no room gets `full`, and a `BEGIN` or `COMMIT` gets `not_saved`.
-- Several of the largest pieces at once can use up the memory, and a producer's connection is then reset. It's safe to send the piece again.
+- Open runs count toward the 500, and never expire. Producers have no quotas, so one can fill that limit or the memory.
+- A line that has no room is still read to its end. A `PUT` with a malformed run, field or hour gets that word, and any other fault in it is hidden by `full` or `busy`.
 - The server won't start if its runs need over 75% of its memory limit, so drop some before lowering the limit.
 - Wrong tokens are only slowed for public addresses, so tokens have to be random.
 - The connection is closed after `unknown_command`, `bad_token`, `try_later` or `too_long`, after five idle minutes, and if one request takes over two minutes to arrive.

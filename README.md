@@ -42,7 +42,7 @@ OK 4 done
 2027-01-07T10Z 50.5,0.25 rain=gap:no_hour
 ```
 
-`TOKENS` lists the producers, as `name:token` pairs with commas between them. Readers need no token. There's no TLS, so keep the server on a network that you trust. Runs are saved under `--data`, and are also held in memory at 4 to 5 bytes a value, until they're dropped and their pins have ended. They may fill 70% of `STET_MEMORY`, which is the container's or the machine's memory by default. Give it at least `512M` for the largest runs. On a server whose memory is full, a crowd of readers with very long routes may be reset.
+`TOKENS` lists the producers, as `name:token` pairs with commas between them. Readers need no token. There's no TLS, so keep the server on a network that you trust. Runs are saved under `--data`, and are also held in memory until they're dropped and their pins have ended. They take 4 to 5 bytes a value, and about 150 bytes a piece. `STET_MEMORY` is the limit, which is the container's or the machine's memory by default. Give it at least `512M` for the largest runs, and see [When memory is short](#when-memory-is-short).
 
 ## The protocol
 
@@ -99,6 +99,24 @@ The server holds up to 500 runs, each with up to 32 fields, 512 hours (none past
 The server has a connection for each 4 MB of `STET_MEMORY`, as far as its limit on open files allows. Eight are kept for producers, or half if there are under sixteen, and producers may also take any other that's free. A connection is a producer's once it has sent a valid `AUTH`. While readers have all of their share, a first request other than `AUTH` gets `ERR busy`, and the connection is closed. Nobody who has been served is cut off to make room, but a connection that has sent nothing for five seconds is, and sooner if there are several.
 
 A flood of new connections, or requests that are stalled on purpose, may still delay a producer, who gets `ERR busy` and should try again. With only two or three connections free, a new silent one each second is enough. On a crowded server, one public address can have only half of the connections, so producers shouldn't share one with readers.
+
+## When memory is short
+
+Each use of memory has a ceiling, which is a share of `STET_MEMORY` less 14 MiB. Above them there's room to remove any run and to serve every connection's fetches, so `ABORT`, `DROP` and `FETCH` may wait their turn, but aren't refused for lack of room. After each of these replies, nothing has changed and the connection stays open.
+
+| Request | Gets | When | What to do |
+|-|-|-|-|
+| `PUT` | `full` | Runs take 66%, or this line's work wouldn't fit beside them in 70%. That's counted as 18 times the line's size, and 72 MB at most. | Drop a run. Its memory is free once its pins have ended. |
+| `PUT` | `busy` | It would fit in 70%, but for other producers' lines and readers' long routes. | Send it again. A stalled line keeps its room for up to two minutes, and a route until its cursor ends. |
+| `BEGIN`, `COMMIT` | `not_saved` | Runs take 68%. | Drop a run. |
+| `ROUTE` with over 200 waypoints | `busy` | It wouldn't fit in 68% beside the runs, the other long routes and producers' lines. However large the runs are, those may have 0.5% between them. | Close a cursor, try again later, or ask for the route in parts. |
+
+Any other line of over 64 KiB counts as a `PUT`'s does. So `512M` takes about 335 MB of runs, and the largest piece while they take under 285 MB. `32M` takes about 6 MB, and below `28M` there may be no room for any.
+
+**Short memory can still reset a client** in these cases. The runtime stops a request that needs much memory once about 75% is in use, and its connection is reset with no reply.
+- **The runs are above the ceilings,** because an earlier version accepted them or the limit was lowered. They still open if they take under 75%, but a large `DROP` or `ABORT`, or a crowd's fetches, may be reset. Start the server once with a limit that's `64M` higher, and drop some.
+- **Most connections hold all that they can at once, on a nearly full server.** The ceilings leave about 150 KB for each, which covers its largest `FETCH` reply. One that also has 64 KiB of requests queued holds up to three times that, and a producer's that leaves the longest `MISSING` unread holds over 1 MB.
+- **The machine or the container runs out first,** since `STET_MEMORY` doesn't count other programs or the system's buffers for sockets.
 
 ## The wind's speed
 
@@ -162,12 +180,13 @@ A cursor keeps the choice that it was opened with, so one reader can compare mod
 
 **Loading.** Even a valid write can be refused if the server is busy, is short of memory or has a failing disk.
 - A saved piece is the last one that was accepted for its run, field and hour, and is removed with its run.
-- A piece is never saved in a run that was begun after its date, or over a piece with a later date, and only such a piece gets `stale`. That its date is when the server started to read it, and a run's is when it was begun, is only tested.
+- A piece is never saved in a run that was begun after its date, or over a piece with a later date, and only such a piece gets `stale`. That its date is when the server started to read it, and a run's is when it was begun, is only tested (a model of three connections in src/main.tests, and test/late_piece.py).
 - A run is visible to `PIN` from its commit until it's dropped, and at no other time.
 - A visible run has the saved value for every declared field, hour and grid point, and its rain totals never fall.
 - A committed run never changes. No producer can change or remove any part of another's run, and a connection writes only as the owner of a token that it has sent.
 - While a producer has a run of a model, no producer who has none can get one. That's exactly when a new run's `BEGIN` gets `not_yours`, even if the server already has 500 runs.
 - The only change that a request makes is the one that it asks for, and it gets `OK` only once the store has said that it's saved. A run has the declaration that it was begun with, and is gone after `ABORT` or `DROP`.
+- No part of a line that was refused for lack of room is carried out.
 - If the server is too busy to read a `PUT`'s values, the answer is `busy` and never `bad_value`, and nothing changes. Telling good values from malformed ones is only tested.
 - A `BEGIN`, `PUT`, `ABORT` or `DROP` is accepted exactly when it's valid. An owner's `COMMIT` is refused only if a piece is missing, or if a rain total is negative or falls.
 
@@ -189,12 +208,13 @@ A cursor keeps the choice that it was opened with, so one reader can compare mod
 
 **Connections**
 - Readers have a *seat* for each of the server's connections, less those kept for producers. No more than that are ever taken, and a seat is only refused when they all are.
+- A line or a long route is given more room exactly when all that's held would still fit. Working out how much it needs, and how much there is, is only tested.
 - A connection stays open after a request only if it's a producer's or has a seat.
 - Once a client has been served, the only rejections that close its connection are `unknown_command`, `bad_token` and `try_later`, so `busy` for a `PUT` or a `FETCH` doesn't. A line that's too long, or a client that's idle or too slow, still ends it.
 
-**Where the proofs stop.** They begin with a parsed request, and end with the rows before they're written as text. They cover one request at a time. Of the loop that reads a connection's lines and sends the replies, they only say what can end it. They say nothing of a request that panics. They take the libraries on trust, including the store and the check of a token. After a restart, the step that shows the committed runs again is proved, but it's only tested that the server takes it.
+**Where the proofs stop.** They begin with a parsed request, and end with the rows before they're packed and written as text. They cover one request at a time. Of the loop that reads a connection's lines and sends the replies, they only say what can end it. They say nothing of a request that panics. They take the libraries on trust, including the store and the check of a token. After a restart, the step that shows the committed runs again is proved, but it's only tested that the server takes it.
 
-**No proof covers running out of memory.** A request that does is stopped, and its connection is reset with no reply, so a reader loses its pin and its cursors. Connections are kept for producers, but memory isn't. At `512M`, a crowd of large fetches can reset readers or a producer well before the server is full (REVIEWS.md).
+**No proof covers running out of memory.** What each request takes was measured, and that the ceilings leave enough room is only tested.
 
 **Also checked at run time,** on every write, which is refused if it breaks one: a committed run never changes, a run is visible exactly while it's committed, a piece lasts no longer than its run, and a run keeps its producer and its declaration.
 
@@ -207,6 +227,7 @@ A cursor keeps the choice that it was opened with, so one reader can compare mod
 - That a seat is given back when its reader leaves or signs in, and that a producer really gets in past a crowd of idle readers or silent connections, with no reader cut off (test/crowd.py, and a model of a crowd in src/main.tests).
 - That a `PUT` or a `FETCH` whose work is cut short gets `busy`. These tests call the functions with an expired deadline, and don't go through a connection.
 - That a piece reads back from the disk as it was saved, and that a server with full memory starts again (test/full_memory.py).
+- That a full server can be emptied (test/removal.py, removal_drawn.py and smallest.py), that a crowd's fetches and routes reset nobody (fetching_crowd.py, loading_in_crowd.py, crowds_drawn.py and long_routes.py), and that a line with no room gets an answer (full_piece.py and long_lines_drawn.py).
 - That a pin's memory is freed on time. slow/pin_memory.py takes 16 minutes, so it's run by hand.
 
 **Not tested:** `try_later` and the limit on one address's connections, which only apply to a public address.
