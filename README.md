@@ -102,16 +102,16 @@ A flood of new connections, or requests that are stalled on purpose, may still d
 
 ## When memory is short
 
-Each use of memory has a ceiling, which is a share of `STET_MEMORY` less 14 MiB. Above them there's room to remove any run and to serve every connection's fetches, so `ABORT`, `DROP` and `FETCH` may wait their turn, but aren't refused for lack of room. After each of these replies, nothing has changed and the connection stays open.
+Each use of memory has a ceiling, which is a share of `STET_MEMORY` less 14 MiB (or two fifths of a limit under `35M`). Above them there's room to remove any run and to serve every connection's fetches, so `ABORT`, `DROP` and `FETCH` may wait their turn, but aren't refused for lack of room. After each of these replies, nothing has changed and the connection stays open.
 
 | Request | Gets | When | What to do |
 |-|-|-|-|
-| `PUT` | `full` | Runs take 66%, or this line's work wouldn't fit beside them in 70%. That's counted as 18 times the line's size, and 72 MB at most. | Drop a run. Its memory is free once its pins have ended. |
+| `PUT` | `full` | Runs take 66%, or this line's work wouldn't fit beside them in 70%. That's counted as 18 times the line's size, and 72 MB at most. | Drop a run. Its memory is free within a second or so, once its pins have ended. |
 | `PUT` | `busy` | It would fit in 70%, but for other producers' lines and readers' long routes. | Send it again. A stalled line keeps its room for up to two minutes, and a route until its cursor ends. |
 | `BEGIN`, `COMMIT` | `not_saved` | Runs take 68%. | Drop a run. |
 | `ROUTE` with over 200 waypoints | `busy` | It wouldn't fit in 68% beside the runs, the other long routes and producers' lines. However large the runs are, those may have 0.5% between them. | Close a cursor, try again later, or ask for the route in parts. |
 
-Any other line of over 64 KiB counts as a `PUT`'s does. So `512M` takes about 335 MB of runs, and the largest piece while they take under 285 MB. `32M` takes about 6 MB, and below `28M` there may be no room for any.
+Any other line of over 64 KiB counts as a `PUT`'s does. So `512M` takes about 335 MB of runs, and the largest piece while they take under 285 MB. `64M` takes about 28 MB.
 
 **Short memory can still reset a client** in these cases. The runtime stops a request that needs much memory once about 75% is in use, and its connection is reset with no reply.
 - **The runs are above the ceilings,** because an earlier version accepted them or the limit was lowered. They still open if they take under 75%, but a large `DROP` or `ABORT`, or a crowd's fetches, may be reset. Start the server once with a limit that's `64M` higher, and drop some.

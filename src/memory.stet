@@ -19,8 +19,9 @@ pub table Use | percent: Int {
 const work_per_piece = 640
 const removal_size = max_fields * max_leads * work_per_piece
 
-// Under a small limit, 5% isn't enough for even one large fetch.
-const kept_size = removal_size + (4 << 20)
+// Under a small limit, 5% isn't enough for even one large fetch. A tiny one can't hold the run that
+// takes the most to remove, and has to have room for something.
+fn kept_size() -> Size { min(removal_size + (4 << 20), limit() / 5 * 2) }
 
 fn limit() -> Size { runtime.read(:memory_limit) else Size.largest() }
 
@@ -31,7 +32,7 @@ fn lasting_size() -> Int {
 
 // Returns how far the server's runs are below the ceiling. It's negative if they're above it.
 pub fn room_for(use: Use) -> Int {
-  room = limit() / 100 * use.percent - kept_size - lasting_size()
+  room = limit() / 100 * use.percent - kept_size() - lasting_size()
 
   // However full the server is, its runs can be read along a few long routes at a time.
   if use is :long_route { max(room, limit() / 200) } else { room }

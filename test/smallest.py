@@ -7,7 +7,7 @@ from support.server import Client, start
 STATIONS = f"{'s' * 32}@{ISSUED}"
 ROUTE = f"ROUTE {FIELDS} {' '.join(f'0,0@{hour(lead)}' for lead in range(3300))}"
 
-start(STET_MEMORY="30M")
+start(STET_MEMORY="24M")
 producer = Client(is_producer=True)
 commit_wide_run(producer)
 assert Loader(1).load(STATIONS, 1, LONG_FIELDS, 512) <= {"full"}
