@@ -89,7 +89,7 @@ pub fn route(text: Str) -> Route? {
   var waypoints = List<Waypoint>()
   for word in text.words() {
     (position, time) = word.cut('@')
-    waypoints.push(Waypoint { place: try place(position), time: try hours.parse_minute(try time) })
+    waypoints.push(Waypoint(try place(position), try hours.parse_minute(try time)))
   }
 
   waypoints.shrink_to_fit()

@@ -5,7 +5,7 @@ const last_hour = 70_389_527  // at the end of the year 9999
 
 // Both count from the start of 1970.
 pub type Hour = Int where 0 <= it <= last_hour
-pub type Minute = Int where 0 <= it <= last_hour * 60
+pub type Minute = u32 where it <= last_hour * 60
 
 // Hours since a run was issued.
 pub type Lead = Int where 0 <= it <= 9_999
@@ -18,7 +18,7 @@ pub fn parse(text: Str) -> Hour? {
 
 // Reads a time such as 2027-01-07T06:30Z, or a whole hour.
 pub fn parse_minute(text: Str) -> Minute? {
-  if parse(text) is some(hour) { return hour * 60 }
+  if parse(text) is some(hour) { return Minute(hour * 60) }
   moment = try time.parse("{try text.strip_suffix("Z")}:00Z")
   Minute.of(moment.seconds().floor_div(60))
 }

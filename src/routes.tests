@@ -24,9 +24,9 @@ test "a route crosses the date line and Greenwich the short way" {
 test "a leg stays between its ends' latitudes" (a: Waypoint, b: Waypoint, hour: Hour) {
   if Route.of([a, b]) is some(route) {
     latitude = place_at(route, hour).latitude
-    expect min(a.place.latitude, b.place.latitude)
+    expect min(a.place().latitude, b.place().latitude)
       <= latitude
-      <= max(a.place.latitude, b.place.latitude)
+      <= max(a.place().latitude, b.place().latitude)
   }
 }
 
