@@ -1,7 +1,9 @@
 """Starts the built server, and talks to it. The test runner sets PROGRAM and PORT."""
 import atexit
+import contextlib
 import os
 import secrets
+import shutil
 import socket
 import subprocess
 
@@ -19,6 +21,15 @@ def start(**settings):
     atexit.register(process.kill)
     assert process.stdout.readline().startswith(b"listening"), "the server didn't start"
     return process
+
+
+@contextlib.contextmanager
+def new_server(megabytes):
+    server = start(STET_MEMORY=f"{megabytes}M")
+    yield
+    server.kill()
+    server.wait()
+    shutil.rmtree("data")
 
 
 class Client:
