@@ -5,7 +5,7 @@ import tasks
 import server/auth_throttle
 import server/config
 import server/listener
-import ./holds { Hold }
+import ./holds { Hold, Holds }
 import ./lines { Line }
 import ./memory
 import ./producing
@@ -152,6 +152,10 @@ fn Session.respond(edit self, socket: net.Conn, tokens: config.Tokens, line: Lin
 
 // A cursor's route is kept for as long as its reader likes.
 fn Session.hold_route(self, query: Query) {
+  // It takes none of the room for loading, and doesn't depend on how much of that is left.
+  claim never uses Holds
+  claim memory.room_for never called
+
   if not @routes.grow_to(@reader.route_memory() + query.route_memory()) { fail Rejection.busy }
 }
 
