@@ -41,7 +41,7 @@ def fill():
         assert reply[:1] == ["OK"] or reply == ["ERR", "not_saved"], (request[:60], reply)
 
 
-# The store keeps a removal's buffers for about a second, and at 24M they take all of the room.
+# The store keeps a removal's buffers for about a second, and at 32M they can take all of the room.
 check_emptying("24M", fill, pause=3)
 for megabytes in [32] + [rng.randint(33, 96) for _ in range(3)]:
-    check_emptying(f"{megabytes}M", fill)
+    check_emptying(f"{megabytes}M", fill, pause=3 if megabytes == 32 else 0)
