@@ -1,7 +1,7 @@
 # Notes
 
 ## Open questions
-- Should readers' long routes have a fixed share of memory? Today they may use the room that runs haven't, so that 119 readers can each keep eight at `512M`. While they do, a large `PUT` gets `busy`, and so does a small one once loading has used the 2% that routes leave. That bends rule 10 until their cursors end. A fixed share would keep it whole, but would refuse such routes even on an empty server.
+None.
 
 ## Rules that must always hold
 1. I never see a run until all of its declared fields and hours are there and its producer has committed it.
@@ -20,6 +20,8 @@
 14. Asking for `wind_speed` changes no other cell in my row.
 15. I can always remove a run that the server accepted from me, under the same memory limit.
 16. Nobody else's fetch costs me my connection, my pin or an hour.
+17. Whatever routes readers keep open, I can load what I could without them.
+18. Whether my route has room depends only on the open routes and the memory limit.
 
 ## Other rules
 - The finest run is preferred, then the latest, so an old detailed run beats a new coarse one until it ends or its producer drops it, unless the reader chooses otherwise. A grid of one point or one row counts as having the step that it declares, which is 1° by default.

@@ -106,12 +106,14 @@ Each use of memory has a ceiling, which is a share of `STET_MEMORY` less 14 MiB 
 
 | Request | Gets | When | What to do |
 |-|-|-|-|
-| `PUT` | `full` | Runs take 66%, or this line's work wouldn't fit beside them in 70%. That's counted as 18 times the line's size, and 72 MB at most. | Drop a run. Its memory is free within a second or so, once its pins have ended. |
-| `PUT` | `busy` | It would fit in 70%, but for other producers' lines and readers' long routes. | Send it again. A stalled line keeps its room for up to two minutes, and a route until its cursor ends. |
+| `PUT` | `full` | Runs take 66%, or this line's work wouldn't fit beside them in 68%. That's counted as 18 times the line's size, and 72 MB at most. | Drop a run. Its memory is free within a second or so, once its pins have ended. |
+| `PUT` | `busy` | It would fit in 68%, but for other producers' lines. | Send it again. A stalled line keeps its room for up to two minutes. |
 | `BEGIN`, `COMMIT` | `not_saved` | Runs take 68%. | Drop a run. |
-| `ROUTE` with over 200 waypoints | `busy` | It wouldn't fit in 68% beside the runs, the other long routes and producers' lines. However large the runs are, those may have 0.5% between them. | Close a cursor, try again later, or ask for the route in parts. |
+| `ROUTE` with over 200 waypoints | `busy` | It wouldn't fit in the routes' share beside the open ones, even if the server has no runs. | Close a cursor, try again later, or ask for the route in parts. |
 
-Any other line of over 64 KiB counts as a `PUT`'s does. So `512M` takes about 335 MB of runs, and the largest piece while they take under 285 MB. `64M` takes about 28 MB.
+Any other line of over 64 KiB counts as a `PUT`'s does. So `512M` takes about 335 MB of runs, and the largest piece while they take under 275 MB. `64M` takes about 28 MB.
+
+**Routes of over 200 waypoints share one waypoint for each 1,600 bytes of `STET_MEMORY`,** rounded down, on signed-in connections too. At `512M` that's 335,544 waypoints, or 101 routes of 3,300. Such a route takes room for all of its waypoints until its cursor ends, however it ends. Runs and pieces never use the share, and open routes never use their room. A `POINT` or a shorter route is never refused for lack of room.
 
 **Short memory can still reset a client** in these cases. The runtime stops a request that needs much memory once about 75% is in use, and its connection is reset with no reply.
 - **The runs are above the ceilings,** because an earlier version accepted them or the limit was lowered. They still open if they take under 75%, but a large `DROP` or `ABORT`, or a crowd's fetches, may be reset. Start the server once with a limit that's `64M` higher, and drop some.

@@ -9,8 +9,10 @@ import server/config
 import server/listener
 import server/rules
 import server/saved_state
-import ./holds { Holds, Ledger }
+import ./holds { HeldLines, Holds }
+import ./memory
 import ./producing
+import ./route_share { RouteShare, Share }
 import ./seating { Seating, Seats }
 import ./state { database }
 import ./talk
@@ -20,10 +22,10 @@ data Options is cli.Cli {
   data: cli.File?,      // the folder that holds the runs (data by default)
 }
 
-fn main() { run(talk.options) }
+fn main() { run(talk.options, memory.route_share()) }
 
 // The tests pass other limits, since a simulated machine has room for any crowd.
-fn run(limits: listener.Options) {
+fn run(limits: listener.Options, max_waypoints: Size) {
   system.private_file_modes()  // so that this machine's other users can't read what it saves
   options = cli.read<Options>("forecasts")
   tokens = config.tokens_from_env("TOKENS")
@@ -34,7 +36,8 @@ fn run(limits: listener.Options) {
       state.restore_visible()
     })
 
-    with Seating = Seats(limits.effective_max_connections()), Holds = Ledger() {
+    connections = limits.effective_max_connections()
+    with Seating = Seats(connections), Holds = HeldLines {}, RouteShare = Share(max_waypoints) {
       database.upkeep().run(() => serve(options.listen, limits, tokens))
     }
   }

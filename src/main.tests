@@ -1300,7 +1300,7 @@ test "however pieces overlap, a run holds the latest that were started since it 
 fn with_small_server(size: Int, scenario: fn()) {
   limits = listener.Options { ..talk.options, max_connections: size }
   scenarios.run(() => {
-    run(limits)
+    run(limits, memory.route_share())
     0
   }, settings: settings, scenario)
 }
@@ -1434,5 +1434,144 @@ test "a reader who is closed for being idle leaves its seat for another" {
     expect send("early reader", "PIN") == "ERR busy"
     wait(301s)
     expect send("late reader", "PIN") == "OK 0"
+  })
+}
+
+// ## Long routes
+
+const small_share = 603
+
+fn with_small_share(scenario: fn()) {
+  scenarios.run(() => {
+    run(talk.options, small_share)
+    0
+  }, settings: settings, scenario)
+}
+
+// Its waypoints are a minute apart, so one fetch can finish it.
+fn route_of(size: Int) -> Text {
+  waypoints = List.filled_by(size, i => {
+    "0,0@2027-01-07T{(i / 60).zero_pad(2)}:{(i % 60).zero_pad(2)}Z"
+  })
+
+  "ROUTE t {waypoints.join(" ")}"
+}
+
+table Trip | waypoints: Int | counted: Int {
+  short    | 200            | 0
+  third    | 201            | 201
+  most     | 402            | 402
+  whole    | 603            | 603
+  too_long | 604            | 604
+}
+
+type TravelerId = Int where 0 <= it <= 2
+type RouteCount = Int where 1 <= it <= 8
+type Errand = open(Trip, RouteCount) | close | fetch_some | fetch_all | pin | unpin | reconnect
+type Errands = List<(TravelerId, Errand)> where it.size <= 16
+
+data Traveler {
+  connection: Text,
+  is_pinned: Bool = true,
+  cursors: List<(Int, Trip)> = [],
+  last_id: Int = 0,
+}
+
+fn Traveler.new(connection: Str) -> Traveler {
+  send_all(connection, ["PIN"])
+  Traveler { connection }
+}
+
+fn Traveler.counted(self) -> Int { @cursors.sum(((_, trip)) => trip.counted) }
+
+// `room` is what the other travelers have left of the share.
+fn Traveler.open(edit self, trip: Trip, room: Int) {
+  if not @is_pinned or @cursors.size == 8 { return }
+  reply = send(@connection, route_of(trip.waypoints))
+  if @counted() + trip.counted > room {
+    expect reply == "ERR busy"
+  } else {
+    @last_id += 1
+    @cursors.push((@last_id, trip))
+    expect reply == "OK {@last_id} {(trip.waypoints - 1).ceil_div(60) + 1}"
+  }
+}
+
+fn Traveler.act(edit self, errand: Errand, room: Int) {
+  match errand {
+    :open(trip, count) => for _ in 0..count { @open(trip, room) }
+    :close | :fetch_all => {
+      (id, _) = @cursors.pop() else return
+      request = if errand is :close { "CLOSE {id}" } else { "FETCH {id} 240" }
+      expect send(@connection, request).starts_with("OK")
+    }
+    :fetch_some => {
+      (id, _) = @cursors.last() else return
+      if send(@connection, "FETCH {id} 1").starts_with("OK 1 done") { _ = @cursors.pop() }
+    }
+    :pin | :unpin => {
+      send_all(@connection, [errand.name.upper_ascii()])
+      @is_pinned = errand is :pin
+      @cursors.clear()
+    }
+    :reconnect => {
+      close(@connection)
+      self = Traveler("{@connection} again")
+    }
+  }
+}
+
+test "a route opens exactly when it fits beside the open ones, however the others ended" (
+  errands: Errands,
+  is_short_of_memory: Bool,
+) {
+  with_small_share(() => {
+    sign_in("0")
+    runtime.simulate_memory_shortage(is_short_of_memory)
+    var travelers = List.filled_by(3, id => Traveler("{id}"))
+    for edit traveler in travelers { traveler.open(:third, small_share) }
+
+    for (id, errand) in errands {
+      others = travelers.sum(traveler => traveler.counted()) - travelers[id].counted()
+      travelers[id].act(errand, small_share - others)
+    }
+  })
+}
+
+test "of routes that are sent together, just those that fit open" {
+  with_small_share(() => {
+    for i in 0..5 { send_all("{i}", ["PIN"]) }
+
+    replies = simulate(only: [], () => tasks.map_index(5, i => send("{i}", route_of(201))))
+    expect replies.sorted() == ["ERR busy", "ERR busy", "OK 1 5", "OK 1 5", "OK 1 5"]
+  })
+}
+
+test "a route's room is free once its pin runs out, though its reader says nothing" {
+  with_small_share(() => {
+    send_all("first", ["PIN", route_of(small_share)])
+    for _ in 0..3 {
+      wait(290s)
+      send_all("first", ["USE"])
+    }
+
+    send_all("second", ["PIN"])
+    expect send("second", route_of(small_share)) == "ERR busy"
+    wait(40s)
+    expect send("second", route_of(small_share)) == "OK 1 12"
+  })
+}
+
+test "a route's room is free once the server has closed its reader's connection" {
+  last_words: Greeting? = each(none, some(Greeting.unknown), some(Greeting.long))
+  with_small_share(() => {
+    send_all("first", ["PIN", route_of(small_share)])
+    match last_words {
+      some(greeting) => expect send("first", greeting.request()) == greeting.reply
+      none => wait(301s)
+    }
+
+    send_all("second", ["PIN"])
+    expect send("second", route_of(small_share)) == "OK 1 12"
   })
 }

@@ -1,7 +1,7 @@
 // Shares out the server's memory. Once 75% of it is in use, the runtime stops any request that
 // needs much, and its client is reset. So each use of memory has a ceiling, which leaves room for
-// the later ones, and above them all there's room to remove a run. That leaves 5% for the rows that
-// are being worked out, and for the little that each connection needs.
+// the later ones. Above them all there's room to remove a run, and 2% for long routes. That leaves
+// 5% for the rows that are being worked out, and for the little that each connection needs.
 import runtime
 import server/slots
 import ./declaration { max_fields, max_leads }
@@ -11,8 +11,7 @@ import ./rejection { Rejection }
 pub table Use | percent: Int {
   new_piece   | 66
   new_run     | 68  // Beginning one, or committing it.
-  long_route  | 68  // It leaves some room for pieces.
-  request     | 70  // What pieces take while they're being read and saved.
+  request     | 68  // What pieces take while they're being read and saved.
 }
 
 // This was measured for removing a run with the longest names. Committing or listing takes less.
@@ -31,14 +30,15 @@ fn lasting_size() -> Int {
 }
 
 // Returns how far the server's runs are below the ceiling. It's negative if they're above it.
-pub fn room_for(use: Use) -> Int {
-  room = limit() / 100 * use.percent - kept_size() - lasting_size()
-
-  // However full the server is, its runs can be read along a few long routes at a time.
-  if use is :long_route { max(room, limit() / 200) } else { room }
-}
+pub fn room_for(use: Use) -> Int { limit() / 100 * use.percent - kept_size() - lasting_size() }
 
 pub fn is_full() -> Bool { room_for(:new_piece) < 0 }
+
+// A waypoint has 12 bytes, and a list's memory is rounded up.
+const bytes_per_waypoint = 16
+
+// How many waypoints the open long routes may have between them. They get 1% of the limit.
+pub fn route_share() -> Size { limit() / 100 / bytes_per_waypoint }
 
 // Work on all of a run's pieces takes turns at the room that's kept for a removal.
 pub fn with_room_for_run<R, E>(piece_count: Size, work: fn() -> R fails E) -> R {

@@ -88,8 +88,8 @@ pub fn Reader.choose(edit self, take choice: Choice) -> List<Text> {
 
 pub fn Reader.pin_end(self) -> MonotonicTime? { @pin?.ends }
 
-pub fn Reader.route_memory(self) -> Size {
-  (@pin else return 0).cursors.map((_, cursor) => cursor.query.route_memory()).sum()
+pub fn Reader.counted_waypoints(self) -> Size {
+  (@pin else return 0).cursors.map((_, cursor) => cursor.query.counted_waypoints()).sum()
 }
 
 pub fn Reader.unpin(edit self) { @pin = none }

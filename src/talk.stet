@@ -14,6 +14,7 @@ import ./readers { Reader }
 import ./reading
 import ./rejection { Rejection }
 import ./replies { Reply }
+import ./route_share { Portion }
 import ./seating { Seat, Seating }
 import ./timelines { Query }
 
@@ -25,7 +26,7 @@ pub const options: listener.Options = listener.Options {
   memory_per_connection: 2 << 20,  // a reader's cursors and its largest reply
 }
 
-type Session { producer: Text? = none, seat: Seat? = none, reader: Reader, routes: Hold }
+type Session { producer: Text? = none, seat: Seat? = none, reader: Reader, routes: Portion }
 
 pub fn handle_connection(edit connection: listener.Connection, tokens: config.Tokens) {
   // No other rejection costs a client its connection, and so its pin. That includes `busy`.
@@ -40,10 +41,10 @@ pub fn handle_connection(edit connection: listener.Connection, tokens: config.To
     Session.admit failed _ or wait_for_client failed _ or listener.Connection.send failed _
   }
 
-  var session = Session { reader: Reader(), routes: Hold(:long_route) }
+  var session = Session { reader: Reader(), routes: Portion() }
   loop {
     connection.mark_idle()  // A shutdown doesn't wait for a connection that is between requests.
-    hold = Hold(:request)   // It lasts as long as the line does.
+    hold = Hold()           // It lasts as long as the line does.
     is_producer = session.producer is not none
     line = wait_for_client(
       edit session,
@@ -156,10 +157,12 @@ fn Session.hold_route(self, query: Query) {
   claim never uses Holds
   claim memory.room_for never called
 
-  if not @routes.grow_to(@reader.route_memory() + query.route_memory()) { fail Rejection.busy }
+  if not @routes.resize(@reader.counted_waypoints() + query.counted_waypoints()) {
+    fail Rejection.busy
+  }
 }
 
-fn Session.free_ended_routes(self) { @routes.shrink_to(@reader.route_memory()) }
+fn Session.free_ended_routes(self) { _ = @routes.resize(@reader.counted_waypoints()) }
 
 fn Session.is_admitted(self) -> Bool { @producer is not none or @seat is not none }
 

@@ -9,12 +9,11 @@ import ./stitching { Lineup, Reading }
 // Both hours are included.
 pub data Query { fields: Fields, route: Route, first: Hour, last: Hour } where first <= last
 
-const bytes_per_waypoint = 24
 const max_short_route = 200
 
-// A short route is part of what each connection is allowed, so it doesn't count.
-pub fn Query.route_memory(self) -> Size {
-  if @route.size <= max_short_route { 0 } else { @route.size * bytes_per_waypoint }
+// A short route is part of what each connection is allowed, so it doesn't count toward the share.
+pub fn Query.counted_waypoints(self) -> Size {
+  if @route.size <= max_short_route { 0 } else { @route.size }
 }
 
 // There's a reading for each of the query's fields, in the same order.

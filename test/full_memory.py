@@ -34,8 +34,8 @@ def check_restart(point_count):
     server = start(STET_MEMORY=str(LIMIT))
     run_count, value_count = fill(Client(is_producer=True), point_count)
 
-    # Runs get 66% of the limit, or 70% with the next piece's work, less the 14 MB that's kept free.
-    room = min(0.66 * LIMIT, 0.7 * LIMIT - 36 * point_count) - (14 << 20)
+    # Runs get 66% of the limit, or 68% with the next piece's work, less the 14 MB that's kept free.
+    room = min(0.66 * LIMIT, 0.68 * LIMIT - 36 * point_count) - (14 << 20)
     bytes_per_value = room / value_count
     assert bytes_per_value < 5.5, bytes_per_value
     server.kill()

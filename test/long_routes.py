@@ -4,6 +4,7 @@ import shutil
 
 from support.crowds import FIELDS, Reader, fetching, hour, until_not_busy
 from support.loads import ISSUED, LONG_FIELDS, Loader, commit_fillers, commit_wide_run
+from support.routes import share
 from support.server import Client, start
 
 STATIONS = f"{'s' * 32}@{ISSUED}"
@@ -27,7 +28,6 @@ def open_route(reader, request=LONGEST):
 
 
 def check(megabytes, filler_count):
-    """Returns whether all of the routes had room."""
     print(f"{megabytes}M, with up to {filler_count} fillers", flush=True)
     server = start(STET_MEMORY=f"{megabytes}M")
     producer = Client(is_producer=True)
@@ -43,6 +43,7 @@ def check(megabytes, filler_count):
         opened += [open_route(reader) for _ in range(8)]
         if not opened[-1]:
             reader.open_point()
+    assert sum(opened) == share(megabytes) // 3300
 
     with fetching(readers):
         assert is_full or commit_fillers(producer, [filler_count]) == 1
@@ -57,10 +58,9 @@ def check(megabytes, filler_count):
     server.kill()
     server.wait()
     shutil.rmtree("data")
-    return all(opened)
 
 
-assert check(512, 60)
+check(512, 60)
 check(512, 75)
 check(512, 400)
 check(128, 400)
