@@ -1575,3 +1575,13 @@ test "a route's room is free once the server has closed its reader's connection"
     expect send("second", route_of(small_share)) == "OK 1 12"
   })
 }
+
+test "with no room for routes, one that has no pin or would be a ninth cursor is told so" {
+  with_small_share(() => {
+    send_all("first", ["PIN", route_of(small_share)])
+    for _ in 2..=8 { send_all("first", [open_seven]) }
+
+    expect send("second", route_of(201)) == "ERR no_pin"
+    expect send("first", route_of(201)) == "ERR too_many_cursors"
+  })
+}

@@ -36,6 +36,12 @@ def check_during_piece():
     ann.ask(piece[len(piece) // 2 :])
 
 
+def check_hopeless_routes():
+    readers = use_up_share()
+    assert Client().reply_to(route(LONG)) == ["ERR", "no_pin"]
+    assert readers[0].reply_to(route(LONG)) == ["ERR", "too_many_cursors"]
+
+
 def check_short_routes():
     readers, late = use_up_share(), Traveler()
     assert not late.open()
@@ -61,6 +67,7 @@ for check in [
     check_empty_server,
     check_full_server,
     check_during_piece,
+    check_hopeless_routes,
     check_short_routes,
     check_endings,
 ]:
