@@ -1486,9 +1486,12 @@ fn Traveler.counted(self) -> Int { @cursors.sum(((_, trip)) => trip.counted) }
 
 // `room` is what the other travelers have left of the share.
 fn Traveler.open(edit self, trip: Trip, room: Int) {
-  if not @is_pinned or @cursors.size == 8 { return }
   reply = send(@connection, route_of(trip.waypoints))
-  if @counted() + trip.counted > room {
+  if not @is_pinned {
+    expect reply == "ERR no_pin"
+  } else if @cursors.size == 8 {
+    expect reply == "ERR too_many_cursors"
+  } else if @counted() + trip.counted > room {
     expect reply == "ERR busy"
   } else {
     @last_id += 1

@@ -104,10 +104,12 @@ pub fn Reader.unpin_if_expired(edit self, now: MonotonicTime) {
   if @pin is some(pin) and now >= pin.ends { @unpin() }
 }
 
+pub spec fn Reader.may_open(self) -> Bool { @pin is some(pin) and pin.cursors.size < max_cursors }
+
 pub data Opened { id: Int, hour_count: Int }
 
 pub fn Reader.open(edit self, take query: Query) -> Opened {
-  claim succeeds == (old @pin is some(pin) and pin.cursors.size < max_cursors)
+  claim succeeds == (old self).may_open()
   claim if fails { identical(self, old self) }
   claim if succeeds {
     @cursor(result.id) is some(cursor)

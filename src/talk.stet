@@ -157,6 +157,9 @@ fn Session.hold_route(self, query: Query) {
   claim never uses Holds
   claim memory.room_for never called
 
+  // A reader is only told to try again if room is all that its route lacks.
+  claim if fails :busy { @reader.may_open() and Portion.resize returned false }
+
   if not @routes.resize(@reader.counted_waypoints() + query.counted_waypoints()) {
     fail Rejection.busy
   }
