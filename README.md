@@ -113,7 +113,7 @@ Each use of memory has a ceiling, which is a share of `STET_MEMORY` less 14 MiB 
 
 Any other line of over 64 KiB counts as a `PUT`'s does. So `512M` takes about 335 MB of runs, and the largest piece while they take under 275 MB. `64M` takes about 28 MB.
 
-**Routes of over 200 waypoints share one waypoint for each 1,600 bytes of `STET_MEMORY`,** rounded down, on signed-in connections too. At `512M` that's 335,544 waypoints, or 101 routes of 3,300. Such a route takes room for all of its waypoints until its cursor ends, however it ends. Runs and pieces never use the share, and open routes never use their room. A `POINT` or a shorter route is never refused for lack of room.
+**Routes of over 200 waypoints share one waypoint for each 1,600 bytes of `STET_MEMORY`,** rounded down, on signed-in connections too. At `512M` that's 335,544 waypoints, or 101 routes of 3,300. Such a route takes room for all of its waypoints until its cursor ends, however it ends. Runs and pieces never use the share, and open routes never use their room. A `POINT` or a shorter route is never refused for lack of room, and `no_pin` and `too_many_cursors` come before `busy`.
 
 **Short memory can still reset a client** in these cases. The runtime stops a request that needs much memory once about 75% is in use, and its connection is reset with no reply.
 - **The runs are above the ceilings,** because an earlier version accepted them or the limit was lowered. They still open if they take under 75%, but a large `DROP` or `ABORT`, or a crowd's fetches, may be reset. Start the server once with a limit that's `64M` higher, and drop some.

@@ -106,6 +106,22 @@ pub fn Reader.unpin_if_expired(edit self, now: MonotonicTime) {
 
 pub spec fn Reader.may_open(self) -> Bool { @pin is some(pin) and pin.cursors.size < max_cursors }
 
+pub fn Reader.check_may_open(self) {
+  claim if @pin is none {
+    fails :no_pin
+  } else if @may_open() {
+    succeeds
+  } else {
+    fails :too_many_cursors
+  }
+
+  (@pin else fail Rejection.no_pin).check_cursor_limit()
+}
+
+fn Pin.check_cursor_limit(self) {
+  if @cursors.size >= max_cursors { fail Rejection.too_many_cursors }
+}
+
 pub data Opened { id: Int, hour_count: Int }
 
 pub fn Reader.open(edit self, take query: Query) -> Opened {
@@ -122,7 +138,7 @@ pub fn Reader.open(edit self, take query: Query) -> Opened {
   }
 
   edit pin = @pin else fail Rejection.no_pin
-  if pin.cursors.size >= max_cursors { fail Rejection.too_many_cursors }
+  pin.check_cursor_limit()
   @last_cursor_id += 1
   cursor = Cursor(query, pin.choice)
   opened = Opened { id: @last_cursor_id, hour_count: cursor.hours_left() }

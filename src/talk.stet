@@ -160,6 +160,7 @@ fn Session.hold_route(self, query: Query) {
   // A reader is only told to try again if room is all that its route lacks.
   claim if fails :busy { @reader.may_open() and Portion.resize returned false }
 
+  @reader.check_may_open()
   if not @routes.resize(@reader.counted_waypoints() + query.counted_waypoints()) {
     fail Rejection.busy
   }
