@@ -1472,6 +1472,7 @@ type Errands = List<(TravelerId, Errand)> where it.size <= 16
 
 data Traveler {
   connection: Text,
+  spacing: Size = 1,
   is_pinned: Bool = true,
   cursors: List<(Int, Trip)> = [],
   last_id: Int = 0,
@@ -1486,7 +1487,7 @@ fn Traveler.counted(self) -> Int { @cursors.sum(((_, trip)) => trip.counted) }
 
 // `room` is what the other travelers have left of the share.
 fn Traveler.open(edit self, trip: Trip, room: Int) {
-  reply = send(@connection, route_of(trip.waypoints))
+  reply = send(@connection, route_of(trip.waypoints).replace(" ", " ".repeat(@spacing)))
   if not @is_pinned {
     expect reply == "ERR no_pin"
   } else if @cursors.size == 8 {
@@ -1532,6 +1533,7 @@ test "a route opens exactly when it fits beside the open ones, however the other
     sign_in("0")
     runtime.simulate_memory_shortage(is_short_of_memory)
     var travelers = List.filled_by(3, id => Traveler("{id}"))
+    travelers[0].spacing = 400  // It has signed in, so its lines may be over 64 KiB.
     for edit traveler in travelers { traveler.open(:third, small_share) }
 
     for (id, errand) in errands {

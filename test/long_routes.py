@@ -23,7 +23,7 @@ def open_route(reader, request=LONGEST):
     if reply[:1] == ["OK"]:
         reader.cursor = reply[1]
     else:
-        assert reply == ["ERR", "busy"] or (reply == ["ERR", "full"] and request != LONGEST), reply
+        assert reply == ["ERR", "busy"], reply
     return reply[0] == "OK"
 
 
