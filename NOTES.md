@@ -47,9 +47,10 @@ None.
 - If older data has several producers with runs of one model, each may begin more for as long as it has one.
 - A dropped run's name can be used again, by any producer who may use its model's name. A reader who pinned the old run still gets the old values under that name.
 - Open runs count toward the 500, and never expire. Producers have no quotas, so one can fill that limit or the memory.
-- A line that has no room is still read to its end. A `PUT` with a malformed run, field or hour gets that word, and any other fault in it is hidden by `full` or `busy`.
+- A line that has no room is still read to its end. A `PUT` with a malformed run, field or hour gets that word, and any other fault in it is hidden by `full` or `busy`. So may a fault be in a `POINT` or `ROUTE` of over 64 KiB.
+- A line whose room only came free while it was being skipped gets `busy`, even if no other is under way.
 - The server won't start if its runs need over 75% of its memory limit, so drop some before lowering the limit.
 - Wrong tokens are only slowed for public addresses, so tokens have to be random.
-- The connection is closed after `unknown_command`, `bad_token`, `try_later` or `too_long`, after five idle minutes, and if one request takes over two minutes to arrive.
+- The connection is closed after `unknown_command`, `bad_token`, `try_later` or `too_long`, after five idle minutes, and if one request takes over two minutes to arrive. A route that has to take a turn to be read gets two minutes from the start of its turn.
 - When the work for a `PUT` or a `FETCH` is cut short, the reply is `ERR busy`, nothing changes, and the connection stays open for another try.
 - A connection counts as a reader's from its first request, even one that's rejected, until it closes or signs in. If the server has an odd number of connections under sixteen, producers get the larger half.

@@ -111,9 +111,11 @@ Each use of memory has a ceiling, which is a share of `STET_MEMORY` less 14 MiB 
 | `BEGIN`, `COMMIT` | `not_saved` | Runs take 68%. | Drop a run. |
 | `ROUTE` with over 200 waypoints | `busy` | It wouldn't fit in the routes' share beside the open ones, even if the server has no runs. | Close a cursor, try again later, or ask for the route in parts. |
 
-Any other line of over 64 KiB counts as a `PUT`'s does. So `512M` takes about 335 MB of runs, and the largest piece while they take under 275 MB. `64M` takes about 28 MB.
+Any line of over 64 KiB counts as a `PUT`'s does, unless it's a well-formed `POINT` or `ROUTE`. So `512M` takes about 335 MB of runs, and the largest piece while they take under 275 MB. `64M` takes about 28 MB.
 
 **Routes of over 200 waypoints share one waypoint for each 1,600 bytes of `STET_MEMORY`,** rounded down, on signed-in connections too. At `512M` that's 335,544 waypoints, or 101 routes of 3,300. Such a route takes room for all of its waypoints until its cursor ends, however it ends. Runs and pieces never use the share, and open routes never use their room. A `POINT` or a shorter route is never refused for lack of room, and `no_pin` and `too_many_cursors` come before `busy`.
+
+A route that's still arriving takes none of the share. If its line has over 64 KiB, which needs `AUTH`, it counts among producers' lines until it has arrived, at 16 bytes a waypoint and 1% of the limit at most. When that doesn't fit, as on a full server, such routes take turns at room that's kept for them. So one may wait up to two minutes for each stalled one ahead of it.
 
 **Short memory can still reset a client** in these cases. The runtime stops a request that needs much memory once about 75% is in use, and its connection is reset with no reply.
 - **The runs are above the ceilings,** because an earlier version accepted them or the limit was lowered. They still open if they take under 75%, but a large `DROP` or `ABORT`, or a crowd's fetches, may be reset. Start the server once with a limit that's `64M` higher, and drop some.
@@ -210,7 +212,8 @@ A cursor keeps the choice that it was opened with, so one reader can compare mod
 
 **Connections**
 - Readers have a *seat* for each of the server's connections, less those kept for producers. No more than that are ever taken, and a seat is only refused when they all are.
-- A line or a long route is given more room exactly when all that's held would still fit. Working out how much it needs, and how much there is, is only tested.
+- A line is given more room exactly when all that's held for lines would still fit. Working out how much it needs, and how much there is, is only tested.
+- The routes' share never changes size, and gives a route room exactly when all that it has given out would still fit. No route opens without that, and giving it neither takes nor looks at the room for loading. A route only gets `busy` if the share refused it, and its reader has a pin and a cursor to spare. The share's size, which waypoints count, and that an ended cursor's room is given back, are only tested.
 - A connection stays open after a request only if it's a producer's or has a seat.
 - Once a client has been served, the only rejections that close its connection are `unknown_command`, `bad_token` and `try_later`, so `busy` for a `PUT` or a `FETCH` doesn't. A line that's too long, or a client that's idle or too slow, still ends it.
 
@@ -222,6 +225,7 @@ A cursor keeps the choice that it was opened with, so one reader can compare mod
 
 **Only tested:**
 - Parsing, including the order of a piece's values, which hours a request asks for and the words of a choice, and the text of replies. These are compared from end to end with a model in exact fractions (test/model.py), and with a model of two producers and a reader (src/main.tests).
+- That a `POINT` or `ROUTE` of over 64 KiB, which is shortened as it arrives, reads as it would whole (src/long_queries.tests).
 - `USE`'s listing. It's proved that the right runs are found for it, in order, but only tested that the reply names them, once each.
 - That the largest choices take at most twice as long to fetch as no choice (test/largest_choice.py).
 - That confirmed writes survive crashes, power cuts and a full disk, and what happens when requests race.
@@ -230,6 +234,7 @@ A cursor keeps the choice that it was opened with, so one reader can compare mod
 - That a `PUT` or a `FETCH` whose work is cut short gets `busy`. These tests call the functions with an expired deadline, and don't go through a connection.
 - That a piece reads back from the disk as it was saved, and that a server with full memory starts again (test/full_memory.py).
 - That a full server can be emptied (test/removal.py, removal_drawn.py and smallest.py), that a crowd's fetches and routes reset nobody (fetching_crowd.py, loading_in_crowd.py, crowds_drawn.py and long_routes.py), and that a line with no room gets an answer (full_piece.py and long_lines_drawn.py).
+- That a producer can load as much beside open routes as without them (test/loading_beside_routes.py), and that the same routes open however full the server is (route_share.py, signed_in_routes.py and a model of three readers in src/main.tests). routes_drawn.py tries both on servers of drawn sizes.
 - That a pin's memory is freed on time. slow/pin_memory.py takes 16 minutes, so it's run by hand.
 
 **Not tested:** `try_later` and the limit on one address's connections, which only apply to a public address.

@@ -2,9 +2,11 @@
 import server/listener
 import ./grid { max_points }
 import ./holds { Hold }
+import ./long_queries { EarlyWaypoints }
 import ./memory
 import ./protocol { Request }
 import ./rejection { Rejection }
+import ./route_share { RouteShare }
 
 const max_line_size = 64 << 10
 
@@ -16,8 +18,13 @@ const max_producer_line_size = 32 << 20
 const peak_bytes_per_value = 36
 
 // `date` is when the server started to read it. If it has a `refusal`, `bytes` may be just its
-// start.
-pub data Line { bytes: List<u8>, date: MonotonicTime, refusal: Rejection? = none }
+// start. A long route's `early_waypoints` are no longer in `bytes`.
+pub data Line {
+  bytes: List<u8>,
+  date: MonotonicTime,
+  refusal: Rejection? = none,
+  early_waypoints: EarlyWaypoints = EarlyWaypoints(0),
+}
 
 pub fn Line.request(self) -> Request {
   if @refusal is some(refusal) { fail refusal }
@@ -32,29 +39,78 @@ pub fn read(edit connection: listener.Connection, is_producer: Bool, hold: Hold)
     return Line { bytes: connection.read_line(max_line_size), date }
   }
 
-  var (bytes, is_whole) = read_part(edit connection)
+  (bytes, is_whole) = read_part(edit connection)
 
   // Other short requests need no room, and a removal mustn't be refused for the lack of it.
   if is_whole and not bytes.starts_with("PUT ") { return Line { bytes, date } }
 
-  var size = bytes.size, has_room = hold.grow_to(peak_memory(size))
-  while not is_whole {
-    (part, is_last) = read_part(edit connection)
-    is_whole = is_last
-    size += part.size
-    if size > max_producer_line_size { fail listener.EndReason.too_long }
-    if not has_room { continue }
-    has_room = hold.grow_to(peak_memory(size))
-    if has_room {
-      bytes.extend(part)
-    } else {
-      bytes = copy bytes[..max_line_size]
-      hold.shrink_to(0)
-    }
+  var arrival = Arrival { size: bytes.size, is_whole, line: Line { bytes, date } }
+  if long_queries.is_query(arrival.line.bytes) {
+    arrival.read_query(edit connection, hold)
+    if arrival.is_whole { return take arrival.line }
   }
 
-  refusal = if has_room { none } else { some(refusal_of(bytes, size)) }
-  Line { bytes, date, refusal }
+  arrival.read_rest(edit connection, hold)
+  take arrival.line
+}
+
+// `size` counts all of the line that has been read, even if it wasn't kept.
+data Arrival { size: Size, is_whole: Bool, line: Line }
+
+fn Arrival.next_part(edit self, edit connection: listener.Connection) -> List<u8> {
+  (part, is_last) = read_part(edit connection)
+  @is_whole = is_last
+  @size += part.size
+  if @size > max_producer_line_size { fail listener.EndReason.too_long }
+  part
+}
+
+fn Arrival.read_rest(edit self, edit connection: listener.Connection, hold: Hold) {
+  var has_room = hold.grow_to(peak_memory(@size))
+  while has_room and not @is_whole {
+    part = @next_part(edit connection)
+    has_room = hold.grow_to(peak_memory(@size))
+    if has_room { @line.bytes.extend(part) }
+  }
+
+  if has_room { return }
+  @line = Line { bytes: copy @line.bytes.first_items(max_line_size), date: @line.date }
+  hold.shrink_to(0)
+  while not @is_whole { _ = @next_part(edit connection) }
+
+  @line.refusal = refusal_of(@line.bytes, @size)
+}
+
+// Reads a POINT or a ROUTE to its end, unless it's malformed. It's never refused here. If its
+// waypoints don't fit beside the other lines, it waits for the room that's kept for them.
+fn Arrival.read_query(edit self, edit connection: listener.Connection, hold: Hold) {
+  @line.early_waypoints = EarlyWaypoints(RouteShare.capacity())
+  while @shorten_until(edit connection, size => not hold.grow_to(size)) {
+    _ = memory.with_room_for_route(() => {
+      hold.shrink_to(0)
+      connection.mark_idle()  // The line's time starts again, since the wait wasn't its sender's.
+      @shorten_until(edit connection, size => size == 0)
+    }) else fail listener.EndReason.draining
+  }
+}
+
+// Reads and shortens the line. Before each part, `should_stop` is given the memory that the
+// waypoints take. Returns whether it said to stop.
+fn Arrival.shorten_until(
+  edit self,
+  edit connection: listener.Connection,
+  should_stop: fn(Size) -> Bool,
+) -> Bool {
+  while not @is_whole {
+    @line.bytes = @line.early_waypoints.shorten(@line.bytes)
+    if @line.bytes.size > long_queries.max_shortened_size { break }
+    count = route_share.counted(@line.early_waypoints.kept_count())
+    if should_stop(count * memory.bytes_per_waypoint) { return true }
+    part = @next_part(edit connection)
+    @line.bytes.extend(part)
+  }
+
+  false
 }
 
 // Returns up to 64 KiB more of a line, and whether that's the end of it.

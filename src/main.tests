@@ -1590,3 +1590,47 @@ test "with no room for routes, one that has no pin or would be a ninth cursor is
     expect send("first", route_of(201)) == "ERR too_many_cursors"
   })
 }
+
+// Returns the first 190 KB of a route's line, and the rest.
+fn long_route_in_two() -> (Text, Text) {
+  line = "ROUTE t {List.filled_by(11_000, i => "{i % 90},0@{hours.format(i)}").join(" ")}"
+  (line[..190_000], line[190_000..])
+}
+
+fn with_full_server(producers: [Str], scenario: fn()) {
+  with_server(() => {
+    for producer in producers {
+      sign_in(producer)
+      send_all(producer, ["PIN"])
+    }
+
+    runtime.simulate_memory_shortage(true)
+    scenario()
+  })
+}
+
+test "on a full server, a route that waits behind a stalled one still has its time to arrive" {
+  (first_part, rest) = long_route_in_two()
+  with_full_server(["stalled", "waiting", "short"], () => {
+    start_line("stalled", first_part)
+    start_line("waiting", first_part)
+    expect send("short", route_of(200).replace(" ", " ".repeat(900))) == "OK 1 5"
+    wait(3m)
+    expect send("waiting", rest) == "OK 1 11000"
+    expect send("waiting", "FETCH 1 2").ends_with("1970-01-01T01Z 1,0 t=gap:no_field")
+    expect write_bytes("stalled", " ", 1s).is_closed()
+  })
+}
+
+test "a stalled route that's already too long for the share keeps nobody waiting" {
+  with_small_share(() => {
+    for producer in ["stalled", "next"] {
+      sign_in(producer)
+      send_all(producer, ["PIN"])
+    }
+
+    runtime.simulate_memory_shortage(true)
+    start_line("stalled", route_of(1200).replace(" ", " ".repeat(200)))
+    expect send("next", route_of(small_share).replace(" ", " ".repeat(200))) == "OK 1 12"
+  })
+}

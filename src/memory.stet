@@ -35,10 +35,15 @@ pub fn room_for(use: Use) -> Int { limit() / 100 * use.percent - kept_size() - l
 pub fn is_full() -> Bool { room_for(:new_piece) < 0 }
 
 // A waypoint has 12 bytes, and a list's memory is rounded up.
-const bytes_per_waypoint = 16
+pub const bytes_per_waypoint = 16
 
 // How many waypoints the open long routes may have between them. They get 1% of the limit.
 pub fn route_share() -> Size { limit() / 100 / bytes_per_waypoint }
+
+// The other 1% is for one route that's still arriving. Returns none if the wait is cut short.
+pub fn with_room_for_route<R, E>(work: fn() -> R fails E) -> R? {
+  slots.run_when_free("routes", () => 1, forever, work)
+}
 
 // Work on all of a run's pieces takes turns at the room that's kept for a removal.
 pub fn with_room_for_run<R, E>(piece_count: Size, work: fn() -> R fails E) -> R {

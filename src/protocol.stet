@@ -94,8 +94,7 @@ fn parse_point(text: Str) -> Query {
 fn parse_route(text: Str) -> Query {
   (fields, waypoints) = first_word(text)
   route = arguments.route(waypoints) else fail Rejection.bad_route
-  (first, last) = routes.period(route)
-  Query { fields: arguments.fields(fields) else fail Rejection.bad_fields, route, first, last }
+  timelines.along(arguments.fields(fields) else fail Rejection.bad_fields, route)
 }
 
 fn parse_fetch(text: Str) -> ReaderRequest {

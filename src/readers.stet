@@ -4,6 +4,7 @@ import ./choices { Choice }
 import ./declaration { Fields }
 import ./memory
 import ./rejection { Rejection }
+import ./route_share
 import ./runs { Run }
 import ./stitching { Lineup }
 import ./timelines { Cursor, Query, Row, answers }
@@ -89,7 +90,9 @@ pub fn Reader.choose(edit self, take choice: Choice) -> List<Text> {
 pub fn Reader.pin_end(self) -> MonotonicTime? { @pin?.ends }
 
 pub fn Reader.counted_waypoints(self) -> Size {
-  (@pin else return 0).cursors.map((_, cursor) => cursor.query.counted_waypoints()).sum()
+  (@pin else return 0).cursors
+    .map((_, cursor) => route_share.counted(cursor.query.route.size))
+    .sum()
 }
 
 pub fn Reader.unpin(edit self) { @pin = none }

@@ -5,7 +5,7 @@ import ./readers { Reader }
 import ./replies { Reply }
 import ./state { State, database }
 
-pub fn respond(edit reader: Reader, request: ReaderRequest) -> Reply {
+pub fn respond(edit reader: Reader, take request: ReaderRequest) -> Reply {
   // Only PIN looks at the store, so nothing that a producer does can reach another reply.
   claim never uses saved_state.Store except [pin]
   claim request is :pin or (pin never called and reader.keeps_runs_of(old reader))

@@ -16,7 +16,6 @@ import ./rejection { Rejection }
 import ./replies { Reply }
 import ./route_share { Portion }
 import ./seating { Seat, Seating }
-import ./timelines { Query }
 
 pub const options: listener.Options = listener.Options {
   idle_timeout: 5m,
@@ -70,6 +69,8 @@ pub fn handle_connection(edit connection: listener.Connection, tokens: config.To
       }
     }
 
+    drop(line)  // Its waypoints mustn't be kept while the client is slow to take the reply.
+    drop(hold)
     session.free_ended_routes()
     wait_for_client(edit session, () => {
       reply.write(part => connection.send(part))
@@ -112,7 +113,16 @@ fn Session.respond(edit self, socket: net.Conn, tokens: config.Tokens, line: Lin
   }
 
   claim before reading.respond(_, request) {
-    any protocol.parse(text) returned :consult(parsed) { text == line.bytes and parsed == request }
+    any protocol.parse(text) returned :consult(parsed) {
+      text == line.bytes and line.early_waypoints.restore(parsed) == request
+    }
+  }
+
+  // No route is opened until the share has given room for all of its waypoints.
+  claim before reading.respond(_, request) {
+    if request is :open(query) {
+      Session.hold_route(waypoint_count: query.route.size) returned _
+    }
   }
 
   // A connection acts as the owner of a token that it has sent, and as nobody else.
@@ -145,23 +155,29 @@ fn Session.respond(edit self, socket: net.Conn, tokens: config.Tokens, line: Lin
       :text(producing.respond(producer, request, line.date))
     }
     :consult(request) => {
-      if request is :open(query) { @hold_route(query) }
-      reading.respond(edit @reader, request)
+      if request is :open(query) { @hold_route(line.early_waypoints.count + query.route.size) }
+      reading.respond(edit @reader, line.early_waypoints.restore(request))
     }
   }
 }
 
 // A cursor's route is kept for as long as its reader likes.
-fn Session.hold_route(self, query: Query) {
+fn Session.hold_route(self, waypoint_count: Size) {
   // It takes none of the room for loading, and doesn't depend on how much of that is left.
   claim never uses Holds
   claim memory.room_for never called
+
+  claim if succeeds {
+    Portion.resize(
+      size: @reader.counted_waypoints() + route_share.counted(waypoint_count)
+    ) returned true
+  }
 
   // A reader is only told to try again if room is all that its route lacks.
   claim if fails :busy { @reader.may_open() and Portion.resize returned false }
 
   @reader.check_may_open()
-  if not @routes.resize(@reader.counted_waypoints() + query.counted_waypoints()) {
+  if not @routes.resize(@reader.counted_waypoints() + route_share.counted(waypoint_count)) {
     fail Rejection.busy
   }
 }

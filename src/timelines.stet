@@ -9,11 +9,9 @@ import ./stitching { Lineup, Reading }
 // Both hours are included.
 pub data Query { fields: Fields, route: Route, first: Hour, last: Hour } where first <= last
 
-const max_short_route = 200
-
-// A short route is part of what each connection is allowed, so it doesn't count toward the share.
-pub fn Query.counted_waypoints(self) -> Size {
-  if @route.size <= max_short_route { 0 } else { @route.size }
+pub fn along(take fields: Fields, take route: Route) -> Query {
+  (first, last) = routes.period(route)
+  Query { fields, route, first, last }
 }
 
 // There's a reading for each of the query's fields, in the same order.
