@@ -277,6 +277,16 @@ test "when memory is full, nothing is added, but a request can be repeated and a
   })
 }
 
+test "a lone piece that was skipped for lack of room gets full, even if there's room by its end" {
+  with_server(() => {
+    sign_in("ann")
+    runtime.simulate_memory_shortage(true)
+    start_line("ann", "PUT {m} t 0{" 3".repeat(40_000)}")
+    runtime.simulate_memory_shortage(false)
+    expect send("ann", " 3") == "ERR full"
+  })
+}
+
 // ## Late pieces
 
 const m = "m@2027-01-07T00Z"
