@@ -287,6 +287,21 @@ test "a lone piece that was skipped for lack of room gets full, even if there's 
   })
 }
 
+test "however memory comes and goes during a lone line, it gets full or is carried out" (
+  shortages: [Bool; 3],
+) {
+  with_server(() => {
+    sign_in("ann")
+    start_line("ann", "PUT {m} t 0")
+    for is_short in shortages {
+      runtime.simulate_memory_shortage(is_short)
+      start_line("ann", " 3".repeat(33_000))
+    }
+
+    expect send("ann", " 3") == if shortages.has(true) { "ERR full" } else { "ERR no_run" }
+  })
+}
+
 // ## Late pieces
 
 const m = "m@2027-01-07T00Z"

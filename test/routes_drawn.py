@@ -4,7 +4,6 @@ that fit in the share open, and a producer can then load what it could without t
 import random
 from concurrent.futures import ThreadPoolExecutor
 
-from support.crowds import until_not_busy
 from support.loads import ISSUED, commit_fillers, grid_of
 from support.routes import LONG, Traveler, route, share
 from support.server import Client, new_server
@@ -14,9 +13,8 @@ PROBE = f"probe@{ISSUED}"
 
 
 def has_room(producer, point_count):
-    """There's no such run, so asking takes no lasting memory. A line that barely fits gets
-    `busy` if its room only appears while it's being read."""
-    _, word = until_not_busy(lambda: producer.reply_to(f"PUT {PROBE} t 0 {'1 ' * point_count}"))
+    """There's no such run, so asking takes no lasting memory."""
+    _, word = producer.reply_to(f"PUT {PROBE} t 0 {'1 ' * point_count}")
     assert word in ["no_run", "full"], word
     return word == "no_run"
 
