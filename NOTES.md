@@ -47,8 +47,8 @@ None.
 - If older data has several producers with runs of one model, each may begin more for as long as it has one.
 - A dropped run's name can be used again, by any producer who may use its model's name. A reader who pinned the old run still gets the old values under that name.
 - Open runs count toward the 500, and never expire. Producers have no quotas, so one can fill that limit or the memory.
-- A line that has no room is still read to its end. A `PUT` with a malformed run, field or hour gets that word, and any other fault in it is hidden by `full` or `busy`. So may a fault be in a `POINT` or `ROUTE` of over 64 KiB.
-- A line whose room only came free while it was being skipped gets `busy`, even if no other is under way.
+- A line that has no room is still read to its end. A `PUT` with a malformed run, field or hour gets that word, and any other fault in it is hidden by `full` or `busy`. Those words can also hide the fault in a malformed `POINT` or `ROUTE` of over 64 KiB.
+- A line that didn't fit beside the runs gets `full`, even if room has come free by its end.
 - The server won't start if its runs need over 75% of its memory limit, so drop some before lowering the limit.
 - Wrong tokens are only slowed for public addresses, so tokens have to be random.
 - The connection is closed after `unknown_command`, `bad_token`, `try_later` or `too_long`, after five idle minutes, and if one request takes over two minutes to arrive. A route that has to take a turn to be read gets two minutes from the start of its turn.

@@ -1,7 +1,7 @@
 // Reads the lines that a client sends. A long one is only kept while there's room to carry it out.
 import server/listener
 import ./grid { max_points }
-import ./holds { Hold }
+import ./holds { Growth, Hold }
 import ./long_queries { EarlyWaypoints }
 import ./memory
 import ./protocol { Request }
@@ -66,26 +66,26 @@ fn Arrival.next_part(edit self, edit connection: listener.Connection) -> List<u8
 }
 
 fn Arrival.read_rest(edit self, edit connection: listener.Connection, hold: Hold) {
-  var has_room = hold.grow_to(peak_memory(@size))
-  while has_room and not @is_whole {
+  var growth = hold.grow_to(peak_memory(@size))
+  while growth is :granted and not @is_whole {
     part = @next_part(edit connection)
-    has_room = hold.grow_to(peak_memory(@size))
-    if has_room { @line.bytes.extend(part) }
+    growth = hold.grow_to(peak_memory(@size))
+    if growth is :granted { @line.bytes.extend(part) }
   }
 
-  if has_room { return }
+  if growth is :granted { return }
   @line = Line { bytes: copy @line.bytes.first_items(max_line_size), date: @line.date }
   hold.shrink_to(0)
   while not @is_whole { _ = @next_part(edit connection) }
 
-  @line.refusal = refusal_of(@line.bytes, @size)
+  @line.refusal = refusal_of(@line.bytes, @size, growth)
 }
 
 // Reads a POINT or a ROUTE to its end, unless it's malformed. It's never refused here. If its
 // waypoints don't fit beside the other lines, it waits for the room that's kept for them.
 fn Arrival.read_query(edit self, edit connection: listener.Connection, hold: Hold) {
   @line.early_waypoints = EarlyWaypoints(RouteShare.capacity())
-  while @shorten_until(edit connection, size => not hold.grow_to(size)) {
+  while @shorten_until(edit connection, size => hold.grow_to(size) is not :granted) {
     _ = memory.with_room_for_route(() => {
       hold.shrink_to(0)
       connection.mark_idle()  // The line's time starts again, since the wait wasn't its sender's.
@@ -127,12 +127,13 @@ fn peak_memory(line_size: Size) -> Size {
 }
 
 // Says why a line that had no room is refused. A PUT whose first words are wrong is still told so.
-fn refusal_of(start: [u8], size: Size) -> Rejection {
+fn refusal_of(start: [u8], size: Size, growth: Growth) -> Rejection {
   _ = protocol.parse(start) catch rejection {
     is_about_first_words =
       start.starts_with("PUT ") and rejection is :bad_run | :bad_fields | :bad_hours
     if start.size == size or is_about_first_words { return rejection }
   }
 
+  if growth is :too_large { return :full }
   if memory.is_full() or memory.room_for(:request) < peak_memory(size) { :full } else { :busy }
 }
