@@ -67,6 +67,12 @@ pub fn place_at(route: Route, hour: Hour) -> Place {
   next = route.partition_point(waypoint => waypoint.time <= now)
   if next == 0 { return route[0].place() }
   if next == route.size { return route[next - 1].place() }
+
+  // No other leg has this time.
+  prove every leg in 1..route.size {
+    if route[leg - 1].time <= now < route[leg].time { leg == next }
+  }
+
   between(route[next - 1], route[next], now)
 }
 
