@@ -6,52 +6,27 @@ import server/scenarios {
 }
 
 import ./hours
+import ./scenes/clients {
+  cells_at, expect_listing, fetch_cells, open_cursor, send, send_all, sign_in, start_line, token_of,
+}
+import ./scenes/samples {
+  begin_at, begin_fine, begin_m, fine, fine_at_seven, last_piece_of_fine, load_fine,
+  load_most_of_fine, load_run, m, open_seven, read_m,
+}
 
 with scenarios
-
-const fine = "fine@2027-01-07T06Z"
-const begin_fine = "BEGIN {fine} lat=50..51 lon=0..1 hours=0..2 fields=temp,rain"
-const last_piece_of_fine = "PUT {fine} rain 2 1.5 1.5 3.5 3.5"
-
-fn token_of(producer: Str) -> Text { "made-up-token-of-{producer}" }
 
 const tokens_setting = "TOKENS=ann:{token_of("ann")},bo:{token_of("bo")}"
 const settings: [Str] = [tokens_setting, "--listen", "127.0.0.1:8090"]
 
 fn with_server(scenario: fn()) { scenarios.run(main, settings: settings, scenario) }
 
-// Sends a request on the named connection, which stays open. Returns the reply, which is empty if
-// there wasn't one.
-fn send(connection: Str, request: Str) -> Text {
-  write_bytes(connection, "{request}\n", 10s).bytes().utf8_lossy().trim_end()
-}
-
-fn sign_in(connection: Str, producer: Str = "ann") {
-  expect send(connection, "AUTH {token_of(producer)}") == "OK {producer}"
-}
-
-// Sends requests that all have to succeed.
-fn send_all(connection: Str, requests: [Str]) {
-  replies = send(connection, requests.join("\n")).lines()
-  expect replies.size == requests.size and replies.all(reply => reply.starts_with("OK"))
-}
-
-// Signs Ann in, and has her send all of the fine run but its last piece.
-fn load_most_of_fine() {
-  sign_in("ann")
-  send_all("ann", [
-    begin_fine,
-    "PUT {fine} temp 0 0 2 4 6",
-    "PUT {fine} temp 1 1 3 5 7",
-    "PUT {fine} temp 2 2 4 6 8",
-    "PUT {fine} rain 0 0 0 0 0",
-    "PUT {fine} rain 1 1 1 3 3",
-  ])
-}
-
-fn load_fine() {
-  load_most_of_fine()
-  send_all("ann", [last_piece_of_fine, "COMMIT {fine}"])
+fn with_limits(connections: Int? = none, waypoints: Size? = none, scenario: fn()) {
+  limits = listener.Options { ..talk.options, max_connections: connections }
+  scenarios.run(() => {
+    run(limits, waypoints else memory.route_share())
+    0
+  }, settings: settings, scenario)
 }
 
 // ## Connections
@@ -304,14 +279,6 @@ test "however memory comes and goes during a lone line, it gets full or is carri
 
 // ## Late pieces
 
-const m = "m@2027-01-07T00Z"
-const begin_m = "BEGIN {m} lat=0 lon=0..1 hours=0..1 fields=t"
-
-// Sends the start of a line, and lets a second pass.
-fn start_line(connection: Str, text: Str) {
-  expect write_bytes(connection, text, 1s).bytes().is_empty()
-}
-
 // Ann has two connections. On "a" she has begun a run, and a piece for it lacks its last value.
 fn with_unfinished_piece(scenario: fn()) {
   with_server(() => {
@@ -321,11 +288,6 @@ fn with_unfinished_piece(scenario: fn()) {
     start_line("a", "PUT {m} t 0 1")
     scenario()
   })
-}
-
-fn read_m(hour: Int) -> Text {
-  expect_listing("PIN", [m])
-  cells_at(hour, "t", "0,0")
 }
 
 test "a piece doesn't land in a run that was begun after it, and can be sent again" {
@@ -410,10 +372,6 @@ test "a piece is stale if it was started while its run's BEGIN was still arrivin
 
 // ## Models' names
 
-fn begin_at(model: Str, hour: Int) -> Text {
-  "BEGIN {model}@2027-01-07T0{hour}Z lat=50..51 lon=0..1 hours=0..1 fields=temp"
-}
-
 test "a model's name is its producer's from its first run's BEGIN until its last run is gone" {
   with_server(() => {
     for name in ["ann", "bo"] { sign_in(name, name) }
@@ -459,8 +417,6 @@ test "when two producers begin runs of the same model at once, one gets its name
 // ## Reading
 
 const coarse = "coarse@2027-01-07T00Z"
-const open_seven = "POINT temp 50,0 2027-01-07T07Z"
-const fine_at_seven = "OK 1 done\n2027-01-07T07Z 50,0 temp=1:{fine}+1"
 
 fn load_coarse() {
   send_all("ann", [
@@ -588,15 +544,9 @@ const glob_3_at_four = "temp=11:{glob_3}+0..3 rain=3:{glob_3}+0..3"
 
 // Each step has a lead, and the temperature and the rain total at all four points.
 fn load_level_run(run: Str, declared: Str, steps: [(Int, Int, Int)]) {
-  send_all("ann", ["BEGIN {run} {declared} fields=temp,rain"])
-  for (lead, temp, rain) in steps {
-    send_all("ann", [
-      "PUT {run} temp {lead}{" {temp}".repeat(4)}",
-      "PUT {run} rain {lead}{" {rain}".repeat(4)}",
-    ])
-  }
-
-  send_all("ann", ["COMMIT {run}"])
+  pieces =
+    steps.map(((lead, temp, rain)) => (lead, [temp, rain].map(value => " {value}".repeat(4))))
+  load_run(run, declared, "temp,rain", pieces)
 }
 
 // The reader has pinned two runs of a detailed model, whose feed is late, and two of a global one.
@@ -611,24 +561,6 @@ fn with_late_feed(scenario: fn()) {
     expect_listing("PIN", [new_ukv, old_ukv, glob_3, glob_0])
     scenario()
   })
-}
-
-fn expect_listing(request: Str, names: [Str]) {
-  expect send("reader", request) == "OK {names.size}{names.map(name => "\n{name}").join("")}"
-}
-
-fn open_cursor(request: Str) -> Text {
-  ["OK", cursor, _] = send("reader", request).words().list() else panic("{request} was rejected")
-  cursor
-}
-
-// Returns the rows without their hours and places.
-fn fetch_cells(cursor: Str, count: Int) -> List<Text> {
-  send("reader", "FETCH {cursor} {count}").lines()[1..].map(row => Text(row.words_n(3)[2]))
-}
-
-fn cells_at(hour: Int, fields: Str = "temp,rain", place: Str = "50,0") -> Text {
-  fetch_cells(open_cursor("POINT {fields} {place} 2027-01-07T0{hour}Z"), 1)[0]
 }
 
 test "a window passes over a late feed's old run, at a point or on a route, until the next USE" {
@@ -781,18 +713,6 @@ test "readers who choose at the same time, while a run is dropped, each get thei
 }
 
 // ## The wind's speed
-
-// Each step has a lead, and the piece for each of the fields.
-fn load_run(run: Str, declared: Str, fields: Str, steps: [(Int, List<Text>)]) {
-  send_all("ann", ["BEGIN {run} {declared} fields={fields}"])
-  for (lead, pieces) in steps {
-    for f, field in fields.split(',').list() {
-      send_all("ann", ["PUT {run} {field} {lead} {pieces[f]}"])
-    }
-  }
-
-  send_all("ann", ["COMMIT {run}"])
-}
 
 // The reader has pinned a detailed run, whose wind reverses, and a global one.
 fn with_winds(scenario: fn()) {
@@ -1322,14 +1242,6 @@ test "however pieces overlap, a run holds the latest that were started since it 
 
 // ## Crowds
 
-fn with_small_server(size: Int, scenario: fn()) {
-  limits = listener.Options { ..talk.options, max_connections: size }
-  scenarios.run(() => {
-    run(limits, memory.route_share())
-    0
-  }, settings: settings, scenario)
-}
-
 // A connection's first request, and its reply if there's room for it.
 table Greeting | reply: Str            | stays: Bool {
   token        | "OK ann"              | true
@@ -1418,7 +1330,7 @@ test "whoever comes and goes, producers have their connections, and nobody who's
   size: ServerSize,
   movements: Movements,
 ) {
-  with_small_server(size, () => {
+  with_limits(connections: size, () => {
     var crowd = Crowd { size }
     for _ in 0..size { crowd.arrive(:pin) }
 
@@ -1434,7 +1346,7 @@ test "whoever comes and goes, producers have their connections, and nobody who's
 }
 
 test "of readers who arrive together, only as many as there are seats are served" {
-  with_small_server(6, () => {
+  with_limits(connections: 6, () => {
     replies = simulate(only: [], () => tasks.map_index(6, i => {
       send("client {i}", if i == 0 { "AUTH {token_of("ann")}" } else { "UNPIN" })
     }))
@@ -1444,7 +1356,7 @@ test "of readers who arrive together, only as many as there are seats are served
 }
 
 test "a reader who is partway through a request isn't cut off to make room" {
-  with_small_server(2, () => {
+  with_limits(connections: 2, () => {
     expect send("reader", "PIN") == "OK 0"
     sign_in("ann")
     _ = write_bytes("reader", "POINT temp", 1m)
@@ -1454,7 +1366,7 @@ test "a reader who is partway through a request isn't cut off to make room" {
 }
 
 test "a reader who is closed for being idle leaves its seat for another" {
-  with_small_server(2, () => {
+  with_limits(connections: 2, () => {
     expect send("idle reader", "PIN") == "OK 0"
     expect send("early reader", "PIN") == "ERR busy"
     wait(301s)
@@ -1465,13 +1377,6 @@ test "a reader who is closed for being idle leaves its seat for another" {
 // ## Long routes
 
 const small_share = 603
-
-fn with_small_share(scenario: fn()) {
-  scenarios.run(() => {
-    run(talk.options, small_share)
-    0
-  }, settings: settings, scenario)
-}
 
 // Its waypoints are a minute apart, so one fetch can finish it.
 fn route_of(size: Int) -> Text {
@@ -1554,7 +1459,7 @@ test "a route opens exactly when it fits beside the open ones, however the other
   errands: Errands,
   is_short_of_memory: Bool,
 ) {
-  with_small_share(() => {
+  with_limits(waypoints: small_share, () => {
     sign_in("0")
     runtime.simulate_memory_shortage(is_short_of_memory)
     var travelers = List.filled_by(3, id => Traveler("{id}"))
@@ -1569,7 +1474,7 @@ test "a route opens exactly when it fits beside the open ones, however the other
 }
 
 test "of routes that are sent together, just those that fit open" {
-  with_small_share(() => {
+  with_limits(waypoints: small_share, () => {
     for i in 0..5 { send_all("{i}", ["PIN"]) }
 
     replies = simulate(only: [], () => tasks.map_index(5, i => send("{i}", route_of(201))))
@@ -1578,7 +1483,7 @@ test "of routes that are sent together, just those that fit open" {
 }
 
 test "a route's room is free once its pin runs out, though its reader says nothing" {
-  with_small_share(() => {
+  with_limits(waypoints: small_share, () => {
     send_all("first", ["PIN", route_of(small_share)])
     for _ in 0..3 {
       wait(290s)
@@ -1594,7 +1499,7 @@ test "a route's room is free once its pin runs out, though its reader says nothi
 
 test "a route's room is free once the server has closed its reader's connection" {
   last_words: Greeting? = each(none, some(Greeting.unknown), some(Greeting.long))
-  with_small_share(() => {
+  with_limits(waypoints: small_share, () => {
     send_all("first", ["PIN", route_of(small_share)])
     match last_words {
       some(greeting) => expect send("first", greeting.request()) == greeting.reply
@@ -1607,7 +1512,7 @@ test "a route's room is free once the server has closed its reader's connection"
 }
 
 test "with no room for routes, one that has no pin or would be a ninth cursor is told so" {
-  with_small_share(() => {
+  with_limits(waypoints: small_share, () => {
     send_all("first", ["PIN", route_of(small_share)])
     for _ in 2..=8 { send_all("first", [open_seven]) }
 
@@ -1648,7 +1553,7 @@ test "on a full server, a route that waits behind a stalled one still has its ti
 }
 
 test "a stalled route that's already too long for the share keeps nobody waiting" {
-  with_small_share(() => {
+  with_limits(waypoints: small_share, () => {
     for producer in ["stalled", "next"] {
       sign_in(producer)
       send_all(producer, ["PIN"])
