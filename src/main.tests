@@ -4,14 +4,13 @@ import tasks
 import server/scenarios {
   checkpoint, close, power_loss, send_sigterm, set_disk_fault, start, wait, write_bytes,
 }
-
 import ./hours
 import ./scenes/clients {
   cells_at, expect_listing, fetch_cells, open_cursor, send, send_all, sign_in, start_line, token_of,
 }
 import ./scenes/samples {
-  begin_at, begin_fine, begin_m, fine, fine_at_seven, last_piece_of_fine, load_fine,
-  load_most_of_fine, load_run, m, open_seven, read_m,
+  begin_fine, begin_m, fine, fine_at_seven, last_piece_of_fine, load_fine, load_most_of_fine,
+  load_run, m, open_seven,
 }
 
 with scenarios
@@ -19,9 +18,9 @@ with scenarios
 const tokens_setting = "TOKENS=ann:{token_of("ann")},bo:{token_of("bo")}"
 const settings: [Str] = [tokens_setting, "--listen", "127.0.0.1:8090"]
 
-fn with_server(scenario: fn()) { scenarios.run(main, settings: settings, scenario) }
+pub fn with_server(scenario: fn()) { scenarios.run(main, settings: settings, scenario) }
 
-fn with_limits(connections: Int? = none, waypoints: Size? = none, scenario: fn()) {
+pub fn with_limits(connections: Int? = none, waypoints: Size? = none, scenario: fn()) {
   limits = listener.Options { ..talk.options, max_connections: connections }
   scenarios.run(() => {
     run(limits, waypoints else memory.route_share())
@@ -83,334 +82,6 @@ test "a shutdown doesn't wait for an idle client" {
     send_sigterm()
     expect since.exit_codes() == [0]
     expect checkpoint().at - since.at < 1000
-  })
-}
-
-// ## Loading
-
-test "a run can be begun again, even after a power failure, but only as it was declared" {
-  with_server(() => {
-    sign_in("ann")
-    expect send("ann", begin_fine) == "OK 6"
-    power_loss()
-    start([])
-    sign_in("ann again")
-    expect send("ann again", begin_fine.replace("0..2", "0..3")) == "ERR conflict"
-    expect send("ann again", begin_fine) == "OK 6"
-  })
-}
-
-test "only the producer who began a run can touch it" {
-  with_server(() => {
-    sign_in("ann")
-    sign_in("bo", "bo")
-    expect send("ann", begin_fine) == "OK 6"
-    for request in [
-      begin_fine,
-      "PUT {fine} temp 0 1 2 3 4",
-      "MISSING {fine}",
-      "COMMIT {fine}",
-      "ABORT {fine}",
-      "DROP {fine}",
-    ] {
-      expect send("stranger", request) == "ERR not_signed_in"
-      expect send("bo", request) == "ERR not_yours"
-    }
-
-    expect send("ann", "LOADS") == "OK 1\n{fine} open"
-    expect send("bo", "LOADS") == "OK 0"
-  })
-}
-
-test "pieces come in any order, and a producer can carry on after a power failure" {
-  with_server(() => {
-    sign_in("ann")
-    expect send("ann", begin_fine) == "OK 6"
-    for piece in ["rain 2", "temp 1", "temp 0", "temp 1"] {
-      expect send("ann", "PUT {fine} {piece} 1 2 3 4") == "OK"
-    }
-
-    power_loss()
-    start([])
-    sign_in("ann again")
-    expect send("ann again", "MISSING {fine}") == "OK 3\ntemp 2\nrain 0\nrain 1"
-  })
-}
-
-test "a saved write is confirmed without waiting for the requests behind it" {
-  with_server(() => {
-    sign_in("ann")
-    set_disk_fault(:slow(4s))
-    pieces = List.filled_by(3, lead => "PUT {fine} temp {lead} 1 2 3 4")
-    expect send("ann", "{begin_fine}\n{pieces.join("\n")}") == "OK 6"
-    set_disk_fault(:ok)
-  })
-}
-
-test "a piece has to fit the declaration" {
-  with_server(() => {
-    sign_in("ann")
-    expect send("ann", begin_fine) == "OK 6"
-    for (piece, rejection) in [
-      ("wind 0 1 2 3 4", "undeclared"),
-      ("temp 3 1 2 3 4", "undeclared"),
-      ("temp 0 1 2 3", "wrong_size"),
-      ("temp 0 1 2 3 4 5", "wrong_size"),
-      ("temp 0 1 2 3 nan", "bad_value"),
-      ("temp x 1 2 3 4", "bad_hours"),
-      ("Temp 0 1 2 3 4", "bad_fields"),
-      ("temp 0", "bad_arguments"),
-    ] {
-      expect send("ann", "PUT {fine} {piece}") == "ERR {rejection}"
-    }
-
-    expect send("ann", "MISSING {fine}").starts_with("OK 6\n")
-  })
-}
-
-// ## Committing
-
-test "a run is invisible until it's complete and committed" {
-  with_server(() => {
-    load_most_of_fine()
-    expect send("ann", "COMMIT {fine}") == "ERR incomplete"
-    expect send("reader", "PIN") == "OK 0"
-    expect send("ann", last_piece_of_fine) == "OK"
-    expect send("reader", "PIN") == "OK 0"
-    expect send("ann", "COMMIT {fine}") == "OK"
-    expect send("reader", "PIN") == "OK 1\n{fine}"
-  })
-}
-
-test "a run whose rain falls can be corrected before it commits, and not after" {
-  with_server(() => {
-    load_most_of_fine()
-    expect send("ann", "PUT {fine} rain 2 1 1 3 2.999") == "OK"
-    expect send("ann", "COMMIT {fine}") == "ERR rain_falls"
-    send_all("ann", [last_piece_of_fine, "COMMIT {fine}", "COMMIT {fine}"])
-    expect send("ann", last_piece_of_fine) == "ERR committed"
-    expect send("ann", begin_fine) == "ERR committed"
-  })
-}
-
-test "after a power failure, only the committed runs are visible" {
-  with_server(() => {
-    load_fine()
-    other = "other@2027-01-07T00Z"
-    send_all("ann", ["BEGIN {other} lat=0 lon=0 hours=0 fields=temp", "PUT {other} temp 0 1"])
-    power_loss()
-    start([])
-    expect send("reader", "PIN") == "OK 1\n{fine}"
-  })
-}
-
-// ## Removing
-
-test "an aborted run leaves no pieces for the next one of its name" {
-  with_server(() => {
-    load_most_of_fine()
-    expect send("ann", "ABORT {fine}") == "OK"
-    expect send("ann", last_piece_of_fine) == "ERR no_run"
-    expect send("ann", begin_fine) == "OK 6"
-    expect send("ann", "MISSING {fine}").starts_with("OK 6\n")
-  })
-}
-
-test "a committed run can be dropped for good, but not aborted" {
-  with_server(() => {
-    load_fine()
-    expect send("ann", "ABORT {fine}") == "ERR committed"
-    expect send("ann", "LOADS") == "OK 1\n{fine} committed"
-    expect send("ann", "DROP {fine}") == "OK"
-    expect send("reader", "PIN") == "OK 0"
-    power_loss()
-    start([])
-    expect send("next reader", "PIN") == "OK 0"
-  })
-}
-
-test "when memory is full, nothing is added, but a request can be repeated and a run removed" {
-  with_server(() => {
-    load_fine()
-    send_all("ann", [begin_m, "PUT {m} t 0 1 1", "PUT {m} t 1 2 2"])
-    runtime.simulate_memory_shortage(true)
-    for (request, reply) in [
-      ("PUT {m} t 0 3 3", "ERR full"),
-      ("PUT {m} t 0{" 3".repeat(100_000)}", "ERR full"),
-      ("PUT {m} t x{" 3".repeat(100_000)}", "ERR bad_hours"),
-      ("PUT {m} t 0", "ERR bad_arguments"),
-      (begin_at("new", 0), "ERR not_saved"),
-      ("COMMIT {m}", "ERR not_saved"),
-      (begin_fine, "ERR committed"),
-      (begin_m, "OK 2"),
-      ("COMMIT {fine}", "OK"),
-      ("ABORT {m}", "OK"),
-      ("DROP {fine}", "OK"),
-    ] {
-      expect send("ann", request) == reply
-    }
-  })
-}
-
-test "a lone piece that was skipped for lack of room gets full, even if there's room by its end" {
-  with_server(() => {
-    sign_in("ann")
-    runtime.simulate_memory_shortage(true)
-    start_line("ann", "PUT {m} t 0{" 3".repeat(40_000)}")
-    runtime.simulate_memory_shortage(false)
-    expect send("ann", " 3") == "ERR full"
-  })
-}
-
-test "however memory comes and goes during a lone line, it gets full or is carried out" (
-  shortages: [Bool; 3],
-) {
-  with_server(() => {
-    sign_in("ann")
-    start_line("ann", "PUT {m} t 0")
-    for is_short in shortages {
-      runtime.simulate_memory_shortage(is_short)
-      start_line("ann", " 3".repeat(33_000))
-    }
-
-    expect send("ann", " 3") == if shortages.has(true) { "ERR full" } else { "ERR no_run" }
-  })
-}
-
-// ## Late pieces
-
-// Ann has two connections. On "a" she has begun a run, and a piece for it lacks its last value.
-fn with_unfinished_piece(scenario: fn()) {
-  with_server(() => {
-    for connection in ["a", "b"] { sign_in(connection) }
-
-    send_all("a", [begin_m])
-    start_line("a", "PUT {m} t 0 1")
-    scenario()
-  })
-}
-
-test "a piece doesn't land in a run that was begun after it, and can be sent again" {
-  with_unfinished_piece(() => {
-    send_all("b", ["ABORT {m}", begin_m])
-    expect send("a", " 1") == "ERR stale"
-    expect send("a", "MISSING {m}") == "OK 2\nt 0\nt 1"
-    expect send("a", "PUT {m} t 0 4 4") == "OK"
-  })
-}
-
-test "a late piece that's refused for another reason keeps that word" {
-  (requests, ending, word) = each(
-    ("ABORT {m}", " 1", "no_run"),
-    ("ABORT {m}\n{begin_m}", " 1 1", "wrong_size"),
-    ("ABORT {m}\n{begin_m}", " x", "bad_value"),
-    ("ABORT {m}\n{begin_m.replace("=t", "=u")}", " 1", "undeclared"),
-    ("ABORT {m}\nAUTH {token_of("bo")}\n{begin_m}", " 1", "not_yours"),
-    ("PUT {m} t 0 2 2\nPUT {m} t 1 3 3\nCOMMIT {m}", " 1", "committed"),
-  )
-  with_unfinished_piece(() => {
-    send_all("b", requests.lines())
-    expect send("a", ending) == "ERR {word}"
-  })
-}
-
-test "a piece doesn't undo a correction that was sent after it" {
-  with_unfinished_piece(() => {
-    send_all("b", ["PUT {m} t 0 2 2"])
-    expect send("a", " 1") == "ERR stale"
-    send_all("a", ["PUT {m} t 1 3 3", "COMMIT {m}"])
-    start([])
-    expect read_m(0) == "t=2:{m}+0"
-  })
-}
-
-test "another piece, a repeated BEGIN and another run don't make a piece stale" {
-  with_unfinished_piece(() => {
-    other = "n@2027-01-07T00Z"
-    send_all("b", ["PUT {m} t 1 3 3", begin_m, begin_m.replace(m, other), "ABORT {other}"])
-    expect send("a", " 1") == "OK"
-    send_all("a", ["COMMIT {m}"])
-    expect read_m(0) == "t=1:{m}+0"
-  })
-}
-
-test "a correction that couldn't be saved doesn't make a piece stale" {
-  with_unfinished_piece(() => {
-    set_disk_fault(:full)
-    expect send("b", "PUT {m} t 0 2 2") == "ERR not_saved"
-    set_disk_fault(:ok)
-    expect send("a", " 1") == "OK"
-  })
-}
-
-test "requests that are sent together on one connection don't make each other stale" {
-  with_server(() => {
-    sign_in("a")
-    send_all("a", [
-      begin_m,
-      "ABORT {m}",
-      begin_m,
-      "PUT {m} t 0 1 1",
-      "PUT {m} t 1 3 3",
-      "PUT {m} t 0 2 2",
-      "COMMIT {m}",
-    ])
-    expect read_m(0) == "t=2:{m}+0"
-  })
-}
-
-test "a piece is stale if it was started while its run's BEGIN was still arriving" {
-  with_server(() => {
-    for connection in ["a", "b"] { sign_in(connection) }
-
-    start_line("b", begin_m)
-    start_line("a", "PUT {m} t 0 1")
-    expect send("b", "") == "OK 2"
-    expect send("a", " 1") == "ERR stale"
-  })
-}
-
-// ## Models' names
-
-test "a model's name is its producer's from its first run's BEGIN until its last run is gone" {
-  with_server(() => {
-    for name in ["ann", "bo"] { sign_in(name, name) }
-
-    expect send("ann", begin_at("ukv", 0)) == "OK 2"
-    expect send("bo", begin_at("ukv", 1)) == "ERR not_yours"
-    expect send("bo", "LOADS") == "OK 0"
-    expect send("bo", "DROP ukv@2027-01-07T01Z") == "ERR no_run"
-    expect send("bo", begin_at("ukv2", 1)) == "OK 2"
-
-    first = "ukv@2027-01-07T00Z"
-    send_all("ann", ["PUT {first} temp 0 5 5 5 5", "PUT {first} temp 1 6 6 6 6", "COMMIT {first}"])
-    start([])
-    for name in ["ann", "bo"] { sign_in("{name} again", name) }
-
-    expect send("bo again", begin_at("ukv", 1)) == "ERR not_yours"
-    expect send("ann again", begin_at("ukv", 1)) == "OK 2"
-
-    expect send("ann again", "DROP {first}") == "OK"
-    expect send("bo again", begin_at("ukv", 2)) == "ERR not_yours"
-    expect send("ann again", "DROP ukv@2027-01-07T01Z") == "OK"
-    expect send("bo again", begin_at("ukv", 2)) == "OK 2"
-    expect send("ann again", begin_at("ukv", 3)) == "ERR not_yours"
-  })
-}
-
-test "when two producers begin runs of the same model at once, one gets its name" {
-  with_server(() => {
-    for name in ["ann", "bo"] { sign_in(name, name) }
-
-    (ann, bo) = simulate(
-      only: [],
-      () => tasks.all(
-        () => send("ann", begin_at("icon", 0)),
-        () => send("bo", begin_at("icon", 6)),
-      ),
-    )
-
-    expect [ann, bo].sorted() == ["ERR not_yours", "OK 2"]
   })
 }
 
@@ -1163,80 +834,6 @@ test "two producers and a reader get the replies that a plain model gives" (acti
 
       expect send("onlooker of {connection}", "PIN") == runs_reply(runs)
     }
-  })
-}
-
-// ## Overlapping pieces
-
-type Link = Int where 0 <= it <= 2
-
-// If the link has a piece under way, any step there finishes it instead.
-type Step = start_piece(lead: ZeroOrOne) | whole_piece(lead: ZeroOrOne) | begin | abort | begin_anew
-type Steps = List<(Link, Step)> where it.size <= 24
-
-// A piece's value is the number of the step that started it, so a reader can tell when that was.
-data Sent { lead: Int, started: Int }
-
-// `begun` is the step that began the run, if there's one, and `saved` is all that it has accepted.
-data Loader { begun: Int? = none, saved: List<Sent> = [], under_way: Map<Int, Sent> = Map() }
-
-fn Loader.finish(edit self, link: Link, piece: Sent) {
-  reply = send("link {link}", " 0")
-  begun = @begun else {
-    expect reply == "ERR no_run"
-    return
-  }
-
-  is_late = begun > piece.started
-    or @saved.any(other => other.lead == piece.lead and other.started > piece.started)
-  expect reply == if is_late { "ERR stale" } else { "OK" }
-  if reply == "OK" { @saved.push(piece) }
-}
-
-fn Loader.act(edit self, now: Int, link: Link, step: Step) {
-  if @under_way.swap_remove(link) is some(piece) { return @finish(link, piece) }
-  match step {
-    :start_piece(lead) | :whole_piece(lead) => {
-      start_line("link {link}", "PUT {m} t {lead} {now}")
-      piece = Sent { lead, started: now }
-      if step is :start_piece(_) { @under_way[link] = piece } else { @finish(link, piece) }
-    }
-    :begin => {
-      send_all("link {link}", [begin_m])
-      @begun = @begun else now
-    }
-    :abort => {
-      expect send("link {link}", "ABORT {m}") == if @begun is none { "ERR no_run" } else { "OK" }
-      @begun = none
-      @saved.clear()
-    }
-    :begin_anew => for part in [Step.abort, :begin] { @act(now, link, part) }
-  }
-}
-
-test "however pieces overlap, a run holds the latest that were started since it was begun" (
-  steps: Steps,
-) {
-  with_server(() => {
-    for link in 0..3 { sign_in("link {link}") }
-
-    var loader = Loader {}
-    loader.act(0, 0, :begin)
-    for i, (link, step) in steps { loader.act(i + 1, link, step) }
-
-    for link in 0..3 { loader.act(steps.size + 1, link, :begin) }
-
-    loader.act(steps.size + 1, 0, :begin)
-    latest = [0, 1].map(lead => {
-      loader.saved.filter(piece => piece.lead == lead).map(piece => piece.started).max()
-    })
-
-    for lead, started in latest {
-      if started is none { send_all("link 0", ["PUT {m} t {lead} -1 0"]) }
-    }
-
-    send_all("link 0", ["COMMIT {m}"])
-    for lead, started in latest { expect read_m(lead) == "t={started else -1}:{m}+{lead}" }
   })
 }
 
