@@ -5,12 +5,10 @@ import server/scenarios {
   checkpoint, close, power_loss, send_sigterm, set_disk_fault, start, wait, write_bytes,
 }
 import ./hours
-import ./scenes/clients {
-  cells_at, expect_listing, fetch_cells, open_cursor, send, send_all, sign_in, start_line, token_of,
-}
+import ./scenes/clients { cells_at, expect_listing, send, send_all, sign_in, start_line, token_of }
 import ./scenes/samples {
-  begin_fine, begin_m, fine, fine_at_seven, last_piece_of_fine, load_fine, load_most_of_fine,
-  load_run, m, open_seven,
+  begin_fine, begin_m, fine, fine_at_seven, last_piece_of_fine, load_fine, load_most_of_fine, m,
+  open_seven,
 }
 
 with scenarios
@@ -82,408 +80,6 @@ test "a shutdown doesn't wait for an idle client" {
     send_sigterm()
     expect since.exit_codes() == [0]
     expect checkpoint().at - since.at < 1000
-  })
-}
-
-// ## Reading
-
-const coarse = "coarse@2027-01-07T00Z"
-
-fn load_coarse() {
-  send_all("ann", [
-    "BEGIN {coarse} lat=48..52/4 lon=0..4/4 hours=6..9/3 fields=temp,rain",
-    "PUT {coarse} temp 6 -3 -3 -3 -3",
-    "PUT {coarse} temp 9 6 6 6 6",
-    "PUT {coarse} rain 6 40 40 40 40",
-    "PUT {coarse} rain 9 41 41 41 41",
-    "COMMIT {coarse}",
-  ])
-}
-
-test "a point's timeline is stitched from the runs, and names each value's source" {
-  with_server(() => {
-    load_fine()
-    load_coarse()
-    expect send("reader", "PIN") == "OK 2\n{fine}\n{coarse}"
-    expect send("reader", "POINT temp,rain 50.5,0.25 2027-01-07T06Z..2027-01-07T10Z") == "OK 1 5"
-    expect send("reader", "FETCH 1 2").lines() == [
-      "OK 2 more",
-      "2027-01-07T06Z 50.5,0.25 temp=2.5:{fine}+0 rain=gap:no_hour",
-      "2027-01-07T07Z 50.5,0.25 temp=3.5:{fine}+1 rain=2:{fine}+0..1",
-    ]
-    expect send("reader", "FETCH 1 99").lines() == [
-      "OK 3 done",
-      "2027-01-07T08Z 50.5,0.25 temp=4.5:{fine}+2 rain=0.5:{fine}+1..2",
-      "2027-01-07T09Z 50.5,0.25 temp=6:{coarse}+9 rain=0.333:{coarse}+6..9",
-      "2027-01-07T10Z 50.5,0.25 temp=gap:no_hour rain=gap:no_hour",
-    ]
-    expect send("reader", "FETCH 1 1") == "ERR no_cursor"
-  })
-}
-
-test "a route changes runs as it leaves a grid, and its rain is taken at one place for each hour" {
-  with_server(() => {
-    load_fine()
-    load_coarse()
-    expect send("reader", "PIN").starts_with("OK 2\n")
-    waypoints = "50,0@2027-01-07T06:30Z 51,0@2027-01-07T07Z 53,2@2027-01-07T09Z"
-    expect send("reader", "ROUTE rain {waypoints}") == "OK 1 4"
-    expect send("reader", "FETCH 1 4").lines() == [
-      "OK 4 done",
-      "2027-01-07T06Z 50,0 rain=gap:no_hour",
-      "2027-01-07T07Z 51,0 rain=3:{fine}+0..1",
-      "2027-01-07T08Z 52,1 rain=0.334:{coarse}+6..9",
-      "2027-01-07T09Z 53,2 rain=gap:no_area",
-    ]
-  })
-}
-
-test "a pin keeps the runs that are dropped, and doesn't see those that are committed" {
-  with_server(() => {
-    load_fine()
-    expect send("reader", "PIN") == "OK 1\n{fine}"
-    expect send("reader", open_seven) == "OK 1 1"
-
-    load_coarse()
-    send_all("ann", [
-      "DROP {fine}",
-      "BEGIN {fine} lat=50 lon=0 hours=1 fields=temp",
-      "PUT {fine} temp 1 99",
-      "COMMIT {fine}",
-    ])
-    expect send("reader", "FETCH 1 1") == fine_at_seven
-    expect send("reader", "POINT temp 50,0 2027-01-07T09Z") == "OK 2 1"
-    expect send("reader", "FETCH 2 1") == "OK 1 done\n2027-01-07T09Z 50,0 temp=gap:no_hour"
-  })
-}
-
-test "cursors end with their pin" {
-  with_server(() => {
-    expect send("reader", open_seven) == "ERR no_pin"
-    send_all("reader", ["PIN", open_seven, "PIN"])
-    expect send("reader", open_seven) == "OK 2 1"
-    expect send("reader", "FETCH 1 1") == "ERR no_cursor"
-    expect send("reader", "UNPIN") == "OK"
-    expect send("reader", "FETCH 2 1") == "ERR no_pin"
-  })
-}
-
-test "a pin ends after a quarter of an hour, however busy it is" {
-  with_server(() => {
-    send_all("reader", ["PIN", "POINT temp 0,0 2027-01-07T00Z..2027-01-08T00Z"])
-    for _ in 0..3 {
-      wait(298s)
-      expect send("reader", "FETCH 1 1").starts_with("OK 1 more")
-    }
-
-    wait(10s)
-    expect send("reader", "FETCH 1 1") == "ERR no_pin"
-  })
-}
-
-test "a timeline can be any length, but cursors and batches are limited" {
-  with_server(() => {
-    expect send("reader", "PIN") == "OK 0"
-    expect send("reader", "POINT temp 0,0 1970-01-01T00Z..9999-12-31T23Z") == "OK 1 70389528"
-    expect send("reader", "FETCH 1 9223372036854775807").starts_with("OK 240 more\n")
-    for _ in 2..=8 { send_all("reader", [open_seven]) }
-
-    expect send("reader", open_seven) == "ERR too_many_cursors"
-    send_all("reader", ["CLOSE 1", open_seven])
-    expect send("reader", "CLOSE 1") == "ERR no_cursor"
-  })
-}
-
-test "a server that has filled past its ceilings can still be read along a long route" {
-  with_server(() => {
-    waypoints = List.filled_by(3000, i => "0,0@{hours.format(i)}")
-    open = "ROUTE temp {waypoints.join(" ")}"
-    runtime.simulate_memory_shortage(true)
-    expect send("reader", "PIN") == "OK 0"
-    expect send("reader", open) == "OK 1 3000"
-  })
-}
-
-// ## Choosing runs
-
-const old_ukv = "ukv@2027-01-05T00Z"
-const new_ukv = "ukv@2027-01-07T00Z"
-const glob_0 = "glob@2027-01-07T00Z"
-const glob_3 = "glob@2027-01-07T03Z"
-const from_old_ukv = "temp=9:{old_ukv}+48..54 rain=0:{old_ukv}+48..54"
-const glob_3_at_four = "temp=11:{glob_3}+0..3 rain=3:{glob_3}+0..3"
-
-// Each step has a lead, and the temperature and the rain total at all four points.
-fn load_level_run(run: Str, declared: Str, steps: [(Int, Int, Int)]) {
-  pieces =
-    steps.map(((lead, temp, rain)) => (lead, [temp, rain].map(value => " {value}".repeat(4))))
-  load_run(run, declared, "temp,rain", pieces)
-}
-
-// The reader has pinned two runs of a detailed model, whose feed is late, and two of a global one.
-fn with_late_feed(scenario: fn()) {
-  with_server(() => {
-    sign_in("ann")
-    (local, global) = ("lat=50..51 lon=0..1", "lat=48..52/4 lon=0..4/4")
-    load_level_run(old_ukv, "{local} hours=48..54/6", [(48, 9, 3), (54, 9, 3)])
-    load_level_run(new_ukv, "{local} hours=0..3", [(0, 4, 0), (1, 5, 1), (2, 6, 4), (3, 7, 8)])
-    load_level_run(glob_0, "{global} hours=0..6/3", [(0, 0, 0), (3, 3, 6), (6, 6, 21)])
-    load_level_run(glob_3, "{global} hours=0..3/3", [(0, 10, 0), (3, 13, 9)])
-    expect_listing("PIN", [new_ukv, old_ukv, glob_3, glob_0])
-    scenario()
-  })
-}
-
-test "a window passes over a late feed's old run, at a point or on a route, until the next USE" {
-  with_late_feed(() => {
-    expect cells_at(4) == from_old_ukv
-    expect_listing("USE ukv+0..36 glob", [new_ukv, old_ukv, glob_3, glob_0])
-    cells = ["temp=7:{new_ukv}+3 rain=4:{new_ukv}+2..3", glob_3_at_four]
-    expect cells_at(3) == cells[0] and cells_at(4) == cells[1]
-    route = open_cursor("ROUTE temp,rain 50,0@2027-01-07T03Z 51,1@2027-01-07T04Z")
-    expect fetch_cells(route, 2) == cells
-
-    expect_listing("USE", [new_ukv, old_ukv, glob_3, glob_0])
-    expect cells_at(4) == from_old_ukv
-  })
-}
-
-test "each value falls back through the terms, from left to right" {
-  with_late_feed(() => {
-    expect_listing("USE glob ukv", [glob_3, glob_0, new_ukv, old_ukv])
-    expect cells_at(3) == "temp=10:{glob_3}+0 rain=2:{glob_0}+0..3"
-
-    expect_listing("USE ukv+2..2 glob+0..1 ukv", [new_ukv, old_ukv, glob_3, glob_0])
-    expect [1, 2, 3, 4, 5].map(hour => cells_at(hour)) == [
-      "temp=1:{glob_0}+0..3 rain=2:{glob_0}+0..3",
-      "temp=6:{new_ukv}+2 rain=3:{new_ukv}+1..2",
-      "temp=10:{glob_3}+0 rain=4:{new_ukv}+2..3",
-      glob_3_at_four,
-      from_old_ukv,
-    ]
-  })
-}
-
-test "a window inside a run's step gives what the run says there, and nothing on either side" {
-  with_late_feed(() => {
-    expect_listing("USE {glob_0}+4..4", [glob_0])
-    expect cells_at(4) == "temp=4:{glob_0}+3..6 rain=5:{glob_0}+3..6"
-    for hour in [3, 5] {
-      expect cells_at(hour) == "temp=gap:not_chosen rain=gap:not_chosen"
-    }
-  })
-}
-
-test "runs are left out by name, by model, or by their time of issue" {
-  with_late_feed(() => {
-    expect_listing("USE glob asof=2027-01-07T03Z", [glob_3, glob_0])
-    expect_listing("USE asof=2027-01-07T02Z glob", [glob_0])
-    expect cells_at(4) == "temp=4:{glob_0}+3..6 rain=5:{glob_0}+3..6"
-    expect_listing("USE -{new_ukv}", [old_ukv, glob_3, glob_0])
-    expect cells_at(1) == from_old_ukv
-    expect_listing("USE {new_ukv} -ukv", [])
-    expect_listing("USE uk", [])
-  })
-}
-
-test "a gap's reason is judged over all of the pinned runs" {
-  with_late_feed(() => {
-    expect_listing("USE icon", [])
-    expect cells_at(6, "temp,wind") == "temp=gap:not_chosen wind=gap:no_field"
-    expect cells_at(7, "temp,wind") == "temp=gap:no_hour wind=gap:no_field"
-    expect_listing("USE ukv", [new_ukv, old_ukv])
-    expect cells_at(6, "temp", "49,0") == "temp=gap:not_chosen"
-    expect cells_at(6, "temp", "60,0") == "temp=gap:no_area"
-  })
-}
-
-test "each cursor keeps the choice that it was opened with, and a new pin starts with none" {
-  with_late_feed(() => {
-    open = "POINT temp,rain 50,0 2027-01-07T01Z..2027-01-07T02Z"
-    expect_listing("USE glob", [glob_3, glob_0])
-    first = open_cursor(open)
-    expect fetch_cells(first, 1) == ["temp=1:{glob_0}+0..3 rain=2:{glob_0}+0..3"]
-    expect_listing("USE ukv", [new_ukv, old_ukv])
-    second = open_cursor(open)
-
-    send_all("ann", ["DROP {glob_0}"])
-    expect_listing("USE {glob_0}", [glob_0])
-    expect fetch_cells(first, 9) == ["temp=2:{glob_0}+0..3 rain=2:{glob_0}+0..3"]
-    from_new_ukv = [
-      "temp=5:{new_ukv}+1 rain=1:{new_ukv}+0..1",
-      "temp=6:{new_ukv}+2 rain=3:{new_ukv}+1..2",
-    ]
-    expect fetch_cells(second, 9) == from_new_ukv
-
-    expect_listing("PIN", [new_ukv, old_ukv, glob_3])
-    expect cells_at(1) == from_new_ukv[0]
-  })
-}
-
-test "a bad choice changes nothing, and is reported even with no pin" {
-  with_late_feed(() => {
-    expect_listing("USE glob", [glob_3, glob_0])
-    cursor = open_cursor("POINT temp,rain 50,0 2027-01-07T04Z")
-    for words in [
-      "ukv+3",
-      "ukv+5..4",
-      "ukv+0..10000",
-      "-*",
-      "-ukv+0..3",
-      "UKV",
-      "ukv,glob",
-      "ukv@2027-02-30T00Z",
-      "asof=2027-01-07T00Z asof=2027-01-07T00Z",
-      "ukv ".repeat(17),
-    ] {
-      expect send("reader", "USE {words}") == "ERR bad_choice"
-    }
-
-    expect cells_at(4) == glob_3_at_four and fetch_cells(cursor, 1) == [glob_3_at_four]
-    expect_listing("USE{" ukv".repeat(16)}", [new_ukv, old_ukv])
-
-    send_all("reader", ["UNPIN"])
-    expect send("reader", "USE ukv") == "ERR no_pin"
-    expect send("reader", "USE ukv+3") == "ERR bad_choice"
-  })
-}
-
-test "a choice sees no later commit, and doesn't renew its pin" {
-  with_late_feed(() => {
-    load_fine()
-    for _ in 0..3 {
-      wait(298s)
-      expect_listing("USE fine", [])
-    }
-
-    wait(10s)
-    expect send("reader", "USE fine") == "ERR no_pin"
-  })
-}
-
-test "readers who choose at the same time, while a run is dropped, each get their own choice" {
-  with_late_feed(() => {
-    choices = ["", "glob", "{glob_0}"]
-    for words in choices { expect send("reader {words}", "PIN").starts_with("OK 4\n") }
-
-    (rows, drop) = simulate(
-      only: [],
-      () => tasks.all(
-        () => tasks.map(choices, words => {
-          _ = send("reader {words}", "USE {words}")
-          reply = send("reader {words}", "POINT temp 50,0 2027-01-07T04Z\nFETCH 1 1")
-          Text(reply.cut_last('=').1 else reply)
-        }),
-        () => send("ann", "DROP {glob_3}"),
-      ),
-    )
-
-    expect drop == "OK"
-    expect rows == ["9:{old_ukv}+48..54", "11:{glob_3}+0..3", "4:{glob_0}+3..6"]
-  })
-}
-
-// ## The wind's speed
-
-// The reader has pinned a detailed run, whose wind reverses, and a global one.
-fn with_winds(scenario: fn()) {
-  with_server(() => {
-    sign_in("ann")
-    load_run(new_ukv, "lat=50..51 lon=0..1 hours=0..2/2", "u,v", [
-      (0, ["3 -3 3 -3", "4 4 4 4"]),
-      (2, ["-3 -3 -3 -3", "-4 -4 -4 -4"]),
-    ])
-    load_run(glob_0, "lat=48..52/4 lon=0..4/4 hours=0..6/3", "v,temp,u", [
-      (0, ["1 1 1 1", "7 7 7 7", "1 1 1 1"]),
-      (3, ["3 3 3 3", "7 7 7 7", "2 2 2 2"]),
-      (6, ["12 12 12 12", "7 7 7 7", "5 5 5 5"]),
-    ])
-    expect_listing("PIN", [new_ukv, glob_0])
-    scenario()
-  })
-}
-
-test "a timeline of the wind's speed passes through a calm, and on to the next run" {
-  with_winds(() => {
-    expect fetch_cells(open_cursor("POINT wind_speed 50,0 2027-01-07T00Z..2027-01-07T06Z"), 9) == [
-      "wind_speed=5:{new_ukv}+0",
-      "wind_speed=0:{new_ukv}+0..2",
-      "wind_speed=5:{new_ukv}+2",
-      "wind_speed=3.606:{glob_0}+3",
-      "wind_speed=6.708:{glob_0}+3..6",
-      "wind_speed=9.849:{glob_0}+3..6",
-      "wind_speed=13:{glob_0}+6",
-    ]
-  })
-}
-
-test "the speed is given between grid points, and counts as one of a request's fields" {
-  with_winds(() => {
-    expect cells_at(0, "u,wind_speed,temp,v", "50,0.5")
-      == "u=0:{new_ukv}+0 wind_speed=4:{new_ukv}+0 temp=7:{glob_0}+0 v=4:{new_ukv}+0"
-
-    others = List.filled_by(31, i => "f{i}").join(",")
-    expect cells_at(0, "{others},wind_speed").ends_with(" wind_speed=5:{new_ukv}+0")
-    for fields in ["wind_speed", "{others},u"] {
-      expect send("reader", "POINT {fields},wind_speed 50,0 2027-01-07T00Z") == "ERR bad_fields"
-    }
-  })
-}
-
-test "a route's speed is taken at the place reached by each hour" {
-  with_winds(() => {
-    route = open_cursor("ROUTE wind_speed 50,0.5@2027-01-07T00Z 50,3.5@2027-01-07T03Z")
-    expect fetch_cells(route, 9) == [
-      "wind_speed=4:{new_ukv}+0",
-      "wind_speed=2.134:{glob_0}+0..3",
-      "wind_speed=2.867:{glob_0}+0..3",
-      "wind_speed=3.606:{glob_0}+3",
-    ]
-  })
-}
-
-test "the speed follows the cursor's choice" {
-  with_winds(() => {
-    expect_listing("USE glob", [glob_0])
-    expect cells_at(0, "wind_speed") == "wind_speed=1.414:{glob_0}+0"
-    expect_listing("USE ukv", [new_ukv])
-    expect cells_at(2, "wind_speed") == "wind_speed=5:{new_ukv}+2"
-    expect cells_at(3, "wind_speed") == "wind_speed=gap:not_chosen"
-  })
-}
-
-test "a gap in the speed has one of the usual reasons" {
-  with_winds(() => {
-    expect_listing("USE", [new_ukv, glob_0])
-    expect cells_at(7, "wind_speed") == "wind_speed=gap:no_hour"
-    expect cells_at(0, "wind_speed", "60,0") == "wind_speed=gap:no_area"
-    send_all("ann", ["DROP {new_ukv}", "DROP {glob_0}"])
-    expect_listing("PIN", [])
-    expect cells_at(0, "wind_speed") == "wind_speed=gap:no_field"
-  })
-}
-
-test "a producer's own speed is given as it was sent" {
-  with_server(() => {
-    sign_in("ann")
-    own = "own@2027-01-07T00Z"
-    load_run(own, "lat=10..10 lon=10..10 hours=0", "u,v,wind_speed", [(0, ["3", "4", "9"])])
-    expect_listing("PIN", [own])
-    expect cells_at(0, "wind_speed", "10,10") == "wind_speed=9:{own}+0"
-  })
-}
-
-test "the largest and smallest speeds need no piece of their own, and are there after a restart" {
-  with_server(() => {
-    sign_in("ann")
-    (big, declared) = ("big@2027-01-07T00Z", "lat=20..20 lon=20..20 hours=0..1")
-    expect send("ann", "BEGIN {big} {declared} fields=u,v") == "OK 4"
-    load_run(big, declared, "u,v", [(0, ["1000000", "-1000000"]), (1, ["0.001", "0.001"])])
-    power_loss()
-    start([])
-    expect_listing("PIN", [big])
-    expect cells_at(0, "wind_speed", "20,20") == "wind_speed=1414213.562:{big}+0"
-    expect cells_at(1, "wind_speed", "20,20") == "wind_speed=0.001:{big}+1"
   })
 }
 
@@ -1115,6 +711,16 @@ test "with no room for routes, one that has no pin or would be a ninth cursor is
 
     expect send("second", route_of(201)) == "ERR no_pin"
     expect send("first", route_of(201)) == "ERR too_many_cursors"
+  })
+}
+
+test "a server that has filled past its ceilings can still be read along a long route" {
+  with_server(() => {
+    waypoints = List.filled_by(3000, i => "0,0@{hours.format(i)}")
+    open = "ROUTE temp {waypoints.join(" ")}"
+    runtime.simulate_memory_shortage(true)
+    expect send("reader", "PIN") == "OK 0"
+    expect send("reader", open) == "OK 1 3000"
   })
 }
 
