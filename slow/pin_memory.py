@@ -11,7 +11,7 @@ import tempfile
 import time
 
 sys.path.append(str(pathlib.Path(__file__).resolve().parent.parent / "test"))
-from support.server import ADDRESS, Client, start
+from support.server import ADDRESS, Client, Server
 
 FIELDS = ",".join(f"{'f' * 30}{i:02}" for i in range(32))
 PIN_LIFETIME = 15 * 60
@@ -54,7 +54,7 @@ def stalling_reader(last_words):
 
 
 def main():
-    start(STET_MEMORY="128M")
+    Server(128)
     producer = Client(is_producer=True)
     assert load(producer, "pinned")
     readers = [slow_reader(), stalling_reader(b""), stalling_reader(b"FETCH 1")]

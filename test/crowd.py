@@ -2,7 +2,7 @@
 """Has producers sign in and load a run while readers have every connection that they can get."""
 import time
 
-from support.server import TOKENS, Client, start
+from support.server import TOKENS, Client, Server
 
 FIRST, SECOND = "ukv@2027-01-07T00Z", "ukv@2027-01-07T01Z"
 
@@ -71,5 +71,5 @@ def check_newcomers(readers):
     assert get_in("PIN", seconds=5)[1] == ["OK", "2"]
 
 
-start(STET_MEMORY="512M")
+Server(512)
 check_newcomers(check_loading_in_a_crowd())

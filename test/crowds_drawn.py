@@ -2,12 +2,11 @@
 """Draws a server's size and how full it is, and gives each seat to a reader of the largest replies.
 Some never read theirs. The rest get their rows, and a producer can do all that it could alone."""
 import random
-import shutil
 
 from support.crowds import Reader, fetching, until_not_busy
 from support.loads import ISSUED, LONG_FIELDS, Loader
 from support.loads import commit_fillers, commit_wide_run, filler, grid_of
-from support.server import Client, start
+from support.server import Client, new_server
 
 rng = random.Random(2027)
 STATIONS = f"{'s' * 32}@{ISSUED}"
@@ -28,7 +27,6 @@ def largest_piece_that_fits(producer):
 
 def check(megabytes, share):
     print(f"{megabytes}M, with fillers for {share:.0%} of it", flush=True)
-    server = start(STET_MEMORY=f"{megabytes}M")
     producer = Client(is_producer=True)
     commit_wide_run(producer)
     assert not Loader(4).load(STATIONS, 1, LONG_FIELDS, 512)
@@ -49,11 +47,9 @@ def check(megabytes, share):
         if put:
             assert (reply := until_not_busy(lambda: producer.reply_to(put))) == ["OK"], reply
         producer.ask(f"DROP {STATIONS}")
-    server.kill()
-    server.wait()
-    shutil.rmtree("data")
 
 
 for size in [64, rng.randint(65, 200), rng.randint(200, 512)]:
     for fullness in [rng.uniform(0.35, 0.5), 1]:
-        check(size, fullness)
+        with new_server(size):
+            check(size, fullness)

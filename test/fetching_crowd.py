@@ -2,7 +2,7 @@
 """Has a crowd fetch the largest replies together, from a half-empty server and from a full one."""
 from support.crowds import Reader, fetching
 from support.loads import commit_fillers, commit_wide_run
-from support.server import Client, start
+from support.server import Client, Server
 
 
 def check_readers(count):
@@ -10,7 +10,7 @@ def check_readers(count):
         pass
 
 
-start(STET_MEMORY="512M")
+Server(512)
 producer = Client(is_producer=True)
 commit_wide_run(producer)
 

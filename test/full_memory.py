@@ -2,11 +2,11 @@
 """Fills the server's memory with pieces of many sizes, and restarts it with the same limit."""
 import itertools
 import random
-import shutil
 
-from support.server import Client, start
+from support.server import Client, new_server
 
-LIMIT = 128 << 20
+MEGABYTES = 128
+LIMIT = MEGABYTES << 20
 
 
 def name_of(number):
@@ -29,19 +29,16 @@ def fill(producer, point_count):
         producer.ask(f"COMMIT {run}")
 
 
-def check_restart(point_count):
+def check_restart(server, point_count):
     print(f"pieces of {point_count} values", flush=True)
-    server = start(STET_MEMORY=str(LIMIT))
     run_count, value_count = fill(Client(is_producer=True), point_count)
 
     # Runs get 66% of the limit, or 68% with the next piece's work, less the 14 MB that's kept free.
     room = min(0.66 * LIMIT, 0.68 * LIMIT - 36 * point_count) - (14 << 20)
     bytes_per_value = room / value_count
     assert bytes_per_value < 5.5, bytes_per_value
-    server.kill()
-    server.wait()
 
-    server = start(STET_MEMORY=str(LIMIT))
+    server.kill_and_restart()
     reader = Client()
     assert len(reader.listing("PIN")[1]) == run_count
     for number in range(run_count):
@@ -53,12 +50,10 @@ def check_restart(point_count):
     producer = Client(is_producer=True)
     producer.ask(f"DROP {name_of(0)}")
     producer.ask(f"PUT {name_of(run_count)} f{run_count} 0 {'0 ' * point_count}")
-    server.kill()
-    server.wait()
-    shutil.rmtree("data")
 
 
 # A list that grows by doubling wastes the most just past a power of two.
 rng = random.Random(2027)
 for size in [70_000, 2**12 + 1, 2**19 + 1] + [int(2 ** rng.uniform(12, 19.5)) for _ in range(5)]:
-    check_restart(size)
+    with new_server(MEGABYTES) as running:
+        check_restart(running, size)

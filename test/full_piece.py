@@ -1,13 +1,10 @@
 #!/usr/bin/env python3
 """Sends the largest piece to a full server, and again once there's room."""
-import shutil
-
 from support.loads import begin_large_run, commit_fillers, filler, large_piece
-from support.server import Client, start
+from support.server import Client, new_server
 
 
-def check(limit, least_fillers, dropped):
-    server = start(STET_MEMORY=limit)
+def check(least_fillers, dropped):
     producer = Client(is_producer=True)
     begin_large_run(producer)
     assert least_fillers <= (count := commit_fillers(producer, range(499))) < 499, count
@@ -19,10 +16,9 @@ def check(limit, least_fillers, dropped):
     for number in range(dropped):
         producer.ask(f"DROP {filler(number)}")
     producer.ask(large_piece("-999999.999"))
-    server.kill()
-    server.wait()
-    shutil.rmtree("data")
 
 
-check("512M", least_fillers=80, dropped=40)
-check("256M", least_fillers=35, dropped=30)
+with new_server(512):
+    check(least_fillers=80, dropped=40)
+with new_server(256):
+    check(least_fillers=35, dropped=30)

@@ -3,7 +3,7 @@
 import datetime
 from concurrent.futures import ThreadPoolExecutor
 
-from support.server import Client, start
+from support.server import Client, Server
 
 FIELDS = [f"{'f' * 30}{i:02}" for i in range(32)]
 ALL_FIELDS = ",".join(FIELDS)
@@ -73,7 +73,7 @@ def check_crowd():
 
 
 def main():
-    server = start(STET_MEMORY="512M")
+    server = Server(512)
     producer = Client(is_producer=True)
 
     # The largest grid, in a run that's larger than one change to the store may be.
@@ -86,9 +86,7 @@ def main():
     for i in range(497):
         load(producer, f"m{i}@2027-01-07T00Z", "lat=0 lon=0", [0], FIELDS[:1], str)
 
-    server.kill()
-    server.wait()
-    server = start(STET_MEMORY="512M")
+    server.kill_and_restart()
     assert len(Client().listing("PIN")[1]) == 500
     check_longest_route()
     with ThreadPoolExecutor(50) as pool:
@@ -96,8 +94,8 @@ def main():
     Client(is_producer=True).ask("DROP long@2027-01-07T00Z")
     check_crowd()
 
-    server.terminate()
-    assert server.wait(30) == 0, "the server didn't stop cleanly"
+    server.process.terminate()
+    assert server.process.wait(30) == 0, "the server didn't stop cleanly"
 
 
 main()

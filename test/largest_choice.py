@@ -3,7 +3,7 @@
 import time
 from concurrent.futures import ThreadPoolExecutor
 
-from support.server import Client, start
+from support.server import Client, Server
 
 FIELDS = [f"{'f' * 30}{i:02}" for i in range(32)]
 
@@ -39,7 +39,7 @@ def seconds_to_fetch(reader, words, listed):
 
 
 def main():
-    start(STET_MEMORY="512M")
+    Server(512)
     with ThreadPoolExecutor(50) as pool:
         list(pool.map(load, (RUNS[i::50] for i in range(50))))
     reader = Client()

@@ -2,7 +2,7 @@
 """Has a producer go away with the largest piece unanswered, and carry on over a new connection."""
 import time
 
-from support.server import Client, start
+from support.server import Client, Server
 
 RUN = "m@2027-01-07T00Z"
 
@@ -28,7 +28,7 @@ def carry_on_with(*requests):
     return producer
 
 
-start(STET_MEMORY="2G")
+Server(2048)
 for latitudes in ["0..9.99", "50..59.99"]:
     producer = carry_on_with(f"ABORT {RUN}", begin(latitudes))
     assert (reply := producer.reply_to(f"COMMIT {RUN}")) == ["ERR", "incomplete"], reply

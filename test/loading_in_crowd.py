@@ -2,9 +2,9 @@
 """Has a producer send the largest piece while a crowd keeps fetching the largest replies."""
 from support.crowds import Reader, fetching, until_not_busy
 from support.loads import begin_large_run, commit_fillers, commit_wide_run, large_piece
-from support.server import Client, start
+from support.server import Client, Server
 
-start(STET_MEMORY="512M")
+Server(512)
 producer = Client(is_producer=True)
 commit_wide_run(producer)
 begin_large_run(producer)

@@ -1,6 +1,6 @@
 #!/usr/bin/env python3
 """Checks that a malformed request is rejected in the same way, however long it is."""
-from support.server import Client, start
+from support.server import Client, Server
 
 RUN = "m@2027-01-07T00Z"
 REQUESTS = [
@@ -26,7 +26,7 @@ def reply_with_junk(words, count, junk):
 
 
 def main():
-    start(STET_MEMORY="256M")
+    Server(256)
     for words in map(str.split, REQUESTS):
         for count in range(1, len(words) + 1):
             for junk in [" a", ",a"]:

@@ -2,12 +2,11 @@
 """Sends lines of drawn lengths to servers that are ever fuller, from one producer and from several.
 Each gets a true answer, on a connection that stays open."""
 import random
-import shutil
 from concurrent.futures import ThreadPoolExecutor
 
 from support.crowds import until_not_busy
 from support.loads import ISSUED, commit_fillers, grid_of
-from support.server import Client, start
+from support.server import Client, new_server
 
 rng = random.Random(2027)
 MAX_LINE = 32 << 20
@@ -41,7 +40,6 @@ def check_among_others(producer, line, replies):
 
 def check(megabytes):
     print(f"{megabytes}M", flush=True)
-    server = start(STET_MEMORY=f"{megabytes}M")
     producers = [Client(is_producer=True) for _ in range(8)]
     step = megabytes // 20
     for first in range(0, 5 * step, step):
@@ -52,10 +50,8 @@ def check(megabytes):
         commit_fillers(producers[0], range(first, first + step))
 
     assert producers[0].reply_to("x" * (MAX_LINE + 1)) == ["ERR", "too_long"]
-    server.kill()
-    server.wait()
-    shutil.rmtree("data")
 
 
 for size in [64, rng.randint(65, 256), 512]:
-    check(size)
+    with new_server(size):
+        check(size)

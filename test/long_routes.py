@@ -1,11 +1,9 @@
 #!/usr/bin/env python3
 """Has readers keep as many of the longest routes as they can, on servers that are ever fuller."""
-import shutil
-
 from support.crowds import FIELDS, Reader, fetching, hour, until_not_busy
 from support.loads import ISSUED, LONG_FIELDS, Loader, commit_fillers, commit_wide_run
 from support.routes import share
-from support.server import Client, start
+from support.server import Client, new_server
 
 STATIONS = f"{'s' * 32}@{ISSUED}"
 
@@ -29,7 +27,6 @@ def open_route(reader, request=LONGEST):
 
 def check(megabytes, filler_count):
     print(f"{megabytes}M, with up to {filler_count} fillers", flush=True)
-    server = start(STET_MEMORY=f"{megabytes}M")
     producer = Client(is_producer=True)
     commit_wide_run(producer)
     assert not Loader(4).load(STATIONS, 1, LONG_FIELDS, 512)
@@ -55,12 +52,8 @@ def check(megabytes, filler_count):
         if open_route(signed_in, PRODUCERS_LONGEST):
             signed_in.lead = 0
             signed_in.fetch()
-    server.kill()
-    server.wait()
-    shutil.rmtree("data")
 
 
-check(512, 60)
-check(512, 75)
-check(512, 400)
-check(128, 400)
+for size, fillers in [(512, 60), (512, 75), (512, 400), (128, 400)]:
+    with new_server(size):
+        check(size, fillers)

@@ -9,7 +9,7 @@ import re
 from decimal import Decimal
 from fractions import Fraction
 
-from support.server import Client, start
+from support.server import Client, Server
 
 FIELDS = ["temp", "wind", "u", "wind_speed", "v", "rain"]
 THOUSANDTH = Fraction(1, 1000)
@@ -188,7 +188,7 @@ def check_timeline(reader, runs, choice, meridian, seen):
 
 
 def main():
-    start()
+    Server()
     producer, reader = Client(is_producer=True), Client()
     seen, seen_with_choice = collections.Counter(), collections.Counter()
     for meridian in [0, 180] * 15:

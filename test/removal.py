@@ -20,5 +20,5 @@ def fill_with_stations():
         assert reply in [["OK"], ["ERR", "not_saved"]], reply
 
 
-for size in ["128M", "200M"]:
-    check_emptying(size, fill_with_stations)
+for megabytes in [128, 200]:
+    check_emptying(megabytes, fill_with_stations)

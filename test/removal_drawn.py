@@ -42,6 +42,6 @@ def fill():
 
 
 # The store keeps a removal's buffers for about a second, and at 32M they can take all of the room.
-check_emptying("24M", fill, pause=3)
+check_emptying(24, fill, pause=3)
 for megabytes in [32] + [rng.randint(33, 96) for _ in range(3)]:
-    check_emptying(f"{megabytes}M", fill, pause=3 if megabytes == 32 else 0)
+    check_emptying(megabytes, fill, pause=3 if megabytes == 32 else 0)

@@ -3,7 +3,7 @@
 same answers whatever the runs and the other lines have left of the memory."""
 from support.loads import ISSUED, commit_fillers
 from support.routes import Traveler, route, share
-from support.server import Client, start
+from support.server import Client, Server
 
 SHARE = share(512)
 
@@ -20,7 +20,7 @@ def check_answers():
     assert bob.reply_to(route(1_000_000)) == ["ERR", "no_pin"]
 
 
-start(STET_MEMORY="512M")
+Server(512)
 check_answers()
 assert commit_fillers(Client(is_producer=True), range(499)) < 499
 check_answers()

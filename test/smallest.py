@@ -2,12 +2,12 @@
 """Removes a run of the most pieces from a tiny full server, whose readers hold all that they can."""
 from support.crowds import FIELDS, Reader, hour
 from support.loads import ISSUED, LONG_FIELDS, Loader, commit_fillers, commit_wide_run, large_piece
-from support.server import Client, start
+from support.server import Client, Server
 
 STATIONS = f"{'s' * 32}@{ISSUED}"
 ROUTE = f"ROUTE {FIELDS} {' '.join(f'0,0@{hour(lead)}' for lead in range(3300))}"
 
-start(STET_MEMORY="24M")
+Server(24)
 producer = Client(is_producer=True)
 commit_wide_run(producer)
 assert Loader(1).load(STATIONS, 1, LONG_FIELDS, 512) <= {"full"}

@@ -5,10 +5,10 @@ import signal
 import time
 
 from support.loads import ISSUED, Loader
-from support.server import Client, start
+from support.server import Client, new_server
 
 
-def empty_and_stop(server, pause):
+def empty(pause):
     producer = Client(is_producer=True)
     for run, status in map(str.split, reversed(producer.listing("LOADS")[1])):
         producer.ask(f"{'ABORT' if status == 'open' else 'DROP'} {run}")
@@ -16,21 +16,19 @@ def empty_and_stop(server, pause):
     time.sleep(pause)
     assert not Loader(1).load(f"new@{ISSUED}", 1, ["t"], 1)
     producer.ask(f"COMMIT new@{ISSUED}")
-    server.kill()
-    server.wait()
-    shutil.rmtree("data")
 
 
-def check_emptying(limit, fill, pause=0):
+def check_emptying(megabytes, fill, pause=0):
     """Empties the server as it is, and then one that starts from the same runs. Each has to take
     a new run `pause` seconds later."""
-    print(limit, flush=True)
-    server = start(STET_MEMORY=limit)
-    fill()
-    server.send_signal(signal.SIGSTOP)
-    os.waitpid(server.pid, os.WUNTRACED)
-    shutil.copytree("data", "full")
-    server.send_signal(signal.SIGCONT)
-    empty_and_stop(server, pause)
+    print(f"{megabytes}M", flush=True)
+    with new_server(megabytes) as server:
+        fill()
+        server.process.send_signal(signal.SIGSTOP)
+        os.waitpid(server.process.pid, os.WUNTRACED)
+        shutil.copytree("data", "full")
+        server.process.send_signal(signal.SIGCONT)
+        empty(pause)
     shutil.move("full", "data")
-    empty_and_stop(start(STET_MEMORY=limit), pause)
+    with new_server(megabytes):
+        empty(pause)

@@ -11,24 +11,39 @@ ADDRESS = ("127.0.0.1", int(os.environ["PORT"]))
 TOKENS = {name: secrets.token_hex(16) for name in ["ann", "bob"]}
 
 
-def start(**settings):
-    tokens = ",".join(f"{name}:{token}" for name, token in TOKENS.items())
-    process = subprocess.Popen(
-        [os.environ["PROGRAM"], "--listen", "%s:%d" % ADDRESS],
-        env={**os.environ, **settings, "TOKENS": tokens},
-        stdout=subprocess.PIPE,
-    )
-    atexit.register(process.kill)
-    assert process.stdout.readline().startswith(b"listening"), "the server didn't start"
-    return process
+class Server:
+    """A running server, with its runs in the folder "data". It's killed when the script ends."""
+
+    def __init__(self, megabytes=None):
+        self.settings = {"TOKENS": ",".join(f"{name}:{token}" for name, token in TOKENS.items())}
+        if megabytes:
+            self.settings["STET_MEMORY"] = f"{megabytes}M"
+        self.start()
+
+    def start(self):
+        self.process = subprocess.Popen(
+            [os.environ["PROGRAM"], "--listen", "%s:%d" % ADDRESS],
+            env={**os.environ, **self.settings},
+            stdout=subprocess.PIPE,
+        )
+        atexit.register(self.process.kill)
+        assert self.process.stdout.readline().startswith(b"listening"), "the server didn't start"
+
+    def kill(self):
+        self.process.kill()
+        self.process.wait()
+
+    def kill_and_restart(self):
+        self.kill()
+        self.start()
 
 
 @contextlib.contextmanager
 def new_server(megabytes):
-    server = start(STET_MEMORY=f"{megabytes}M")
-    yield
+    """After the block, the server and its runs are gone, so that another can be started."""
+    server = Server(megabytes)
+    yield server
     server.kill()
-    server.wait()
     shutil.rmtree("data")
 
 
