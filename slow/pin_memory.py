@@ -11,18 +11,16 @@ import tempfile
 import time
 
 sys.path.append(str(pathlib.Path(__file__).resolve().parent.parent / "test"))
+from support.loads import LONG_FIELDS_TEXT, send_run
 from support.server import ADDRESS, Client, Server
 
-FIELDS = ",".join(f"{'f' * 30}{i:02}" for i in range(32))
 PIN_LIFETIME = 15 * 60
 
 
-def load(producer, model):
+def try_commit(producer, model):
     """Commits a run of 50 MB, and the server has room for only one. Returns whether it fit."""
-    run = f"{model}@2027-01-07T00Z"
-    producer.ask(f"BEGIN {run} lat=0..6.4/0.1 lon=0..99.9/0.1 hours=0..199 fields=temp")
-    replies = (producer.reply_to(f"PUT {run} temp {lead} {'0 ' * 65_000}") for lead in range(200))
-    fits = all(reply == ["OK"] for reply in replies)
+    run, grid = f"{model}@2027-01-07T00Z", "lat=0..6.4/0.1 lon=0..99.9/0.1"
+    fits = send_run(producer, run, grid, range(200), ["temp"], lambda _: "0 " * 65_000) == 200
     producer.ask(f"{'COMMIT' if fits else 'ABORT'} {run}")
     return fits
 
@@ -33,7 +31,7 @@ def slow_reader():
     connection.setsockopt(socket.SOL_SOCKET, socket.SO_RCVBUF, 2048)
     connection.setsockopt(socket.IPPROTO_TCP, socket.TCP_MAXSEG, 500)
     connection.connect(ADDRESS)
-    query = f"POINT {FIELDS} 0,0 2027-01-07T00Z..2028-01-07T00Z"
+    query = f"POINT {LONG_FIELDS_TEXT} 0,0 2027-01-07T00Z..2028-01-07T00Z"
     connection.sendall(f"PIN\n{query}\n".encode() + b"FETCH 1 240\n" * 20)
     while True:
         assert connection.recv(1500)
@@ -56,20 +54,20 @@ def stalling_reader(last_words):
 def main():
     Server(128)
     producer = Client(is_producer=True)
-    assert load(producer, "pinned")
+    assert try_commit(producer, "pinned")
     readers = [slow_reader(), stalling_reader(b""), stalling_reader(b"FETCH 1")]
     for reader in readers:
         next(reader)
     ends = time.monotonic() + PIN_LIFETIME
     producer.ask("DROP pinned@2027-01-07T00Z")
-    assert not load(producer, "next"), "the pins don't hold the memory, so this shows nothing"
+    assert not try_commit(producer, "next"), "the pins don't hold the memory, so this shows nothing"
 
     while time.monotonic() < ends + 15:
         time.sleep(5)
         producer.listing("LOADS")
         for reader in readers:
             next(reader)
-    assert load(producer, "next"), "a pin still holds the dropped run"
+    assert try_commit(producer, "next"), "a pin still holds the dropped run"
 
 
 with tempfile.TemporaryDirectory() as folder:

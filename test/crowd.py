@@ -2,16 +2,11 @@
 """Has producers sign in and load a run while readers have every connection that they can get."""
 import time
 
+from support.loads import commit_run
 from support.server import TOKENS, Client, Server
 
 FIRST, SECOND = "ukv@2027-01-07T00Z", "ukv@2027-01-07T01Z"
-
-
-def load(producer, run, temperatures):
-    producer.ask(f"BEGIN {run} lat=50..51 lon=0..1 hours=0..1 fields=temp")
-    for lead, temperature in enumerate(temperatures):
-        producer.ask(f"PUT {run} temp {lead} {f'{temperature} ' * 4}")
-    producer.ask(f"COMMIT {run}")
+GRID = "lat=50..51 lon=0..1"
 
 
 def fill_with_readers():
@@ -34,7 +29,7 @@ def get_in(request, seconds):
 def check_loading_in_a_crowd():
     """Returns the readers, who are still connected."""
     ann = Client(is_producer=True)
-    load(ann, FIRST, [5, 6])
+    commit_run(ann, FIRST, GRID, [0, 1], ["temp"], lambda lead: f"{5 + lead} " * 4)
     first = Client()
     first.listing("PIN")
     first.ask("POINT temp 50,0 2027-01-07T00Z..2027-01-07T01Z")
@@ -46,7 +41,7 @@ def check_loading_in_a_crowd():
     anns = [Client() for _ in range(8)]
     for ann in anns:
         assert (reply := ann.reply_to(f"AUTH {TOKENS['ann']}")) == ["OK", "ann"], reply
-    load(anns[0], SECOND, [9, 9])
+    commit_run(anns[0], SECOND, GRID, [0, 1], ["temp"], lambda _: "9 " * 4)
 
     assert first.listing("FETCH 1 1") == (["done"], [f"2027-01-07T01Z 50,0 temp=6:{FIRST}+1"])
     for reader in others:

@@ -4,12 +4,11 @@ Some never read theirs. The rest get their rows, and a producer can do all that 
 import random
 
 from support.crowds import Reader, fetching, until_not_busy
-from support.loads import ISSUED, LONG_FIELDS, Loader
-from support.loads import commit_fillers, commit_wide_run, filler, grid_of
+from support.loads import ISSUED, STATIONS
+from support.loads import commit_fillers, commit_wide_run, filler, grid_of, load_stations
 from support.server import Client, new_server
 
 rng = random.Random(2027)
-STATIONS = f"{'s' * 32}@{ISSUED}"
 
 
 def largest_piece_that_fits(producer):
@@ -29,7 +28,7 @@ def check(megabytes, share):
     print(f"{megabytes}M, with fillers for {share:.0%} of it", flush=True)
     producer = Client(is_producer=True)
     commit_wide_run(producer)
-    assert not Loader(4).load(STATIONS, 1, LONG_FIELDS, 512)
+    assert not load_stations(4)
     wanted = int(megabytes * share / 4)
     is_full = commit_fillers(producer, range(wanted)) < wanted
     put = None if is_full else largest_piece_that_fits(producer)

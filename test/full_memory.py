@@ -3,6 +3,7 @@
 import itertools
 import random
 
+from support.loads import grid_of, send_run
 from support.server import Client, new_server
 
 MEGABYTES = 128
@@ -17,15 +18,11 @@ def fill(producer, point_count):
     """Commits runs of about a million values until one has no room. Returns how many runs, and
     how many values, were accepted."""
     leads = range(1_000_000 // point_count + 1)
-    grid = f"lat=0..{(point_count - 1) / 1e6:.6f}/0.000001 lon=0"
     for number in itertools.count():
-        run, numbers = name_of(number), f"{number} " * point_count
-        producer.ask(f"BEGIN {run} {grid} hours=0..{leads[-1]} fields=f{number}")
-        for lead in leads:
-            reply = producer.reply_to(f"PUT {run} f{number} {lead} {numbers}")
-            if reply != ["OK"]:
-                assert reply == ["ERR", "full"], reply
-                return number, (number * len(leads) + lead) * point_count
+        run, fields, numbers = name_of(number), [f"f{number}"], f"{number} " * point_count
+        accepted = send_run(producer, run, grid_of(point_count), leads, fields, lambda _: numbers)
+        if accepted < len(leads):
+            return number, (number * len(leads) + accepted) * point_count
         producer.ask(f"COMMIT {run}")
 
 

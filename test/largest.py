@@ -1,40 +1,27 @@
 #!/usr/bin/env python3
 """Runs the largest requests through the built server, fills its memory, and kills it."""
-import datetime
 from concurrent.futures import ThreadPoolExecutor
 
+from support.loads import LONG_FIELDS, LONG_FIELDS_TEXT
+from support.loads import commit_run, largest_grid, largest_values, send_run
+from support.routes import LONG, route
 from support.server import Client, Server
 
-FIELDS = [f"{'f' * 30}{i:02}" for i in range(32)]
-ALL_FIELDS = ",".join(FIELDS)
 BIG = "big@2027-01-07T00Z"
 GALE = "gale@2027-01-07T00Z"
-BIG_GRID = "lat=0..9.99/0.01 lon=0..19.99/0.01"
-
-
-def load(producer, run, grid, leads, fields, numbers):
-    """`numbers` gives the text of the piece at a lead."""
-    producer.ask(f"BEGIN {run} {grid} hours={','.join(map(str, leads))} fields={','.join(fields)}")
-    for field in fields:
-        for lead in leads:
-            producer.ask(f"PUT {run} {field} {lead} {numbers(lead)}")
-    producer.ask(f"COMMIT {run}")
+STORM = "storm@2027-01-07T00Z"
 
 
 def big_piece(lead):
-    return f"+99999{lead}.999 " * 2_000_000
+    return largest_values(f"+99999{lead}.999")
 
 
 def fill_memory(producer):
     """A piece that has no room gets a reply, and fits once a run has gone."""
-    run, numbers = "filler@2027-01-07T00Z", "0 " * 2_000_000
-    begin = f"BEGIN {run} {BIG_GRID} hours=0..99 fields=temp"
-    producer.ask(begin)
-    replies = (producer.reply_to(f"PUT {run} temp {lead} {numbers}") for lead in range(100))
-    assert next(reply for reply in replies if reply != ["OK"]) == ["ERR", "full"]
+    run, numbers = "filler@2027-01-07T00Z", largest_values(0)
+    assert send_run(producer, run, largest_grid(), range(100), ["temp"], lambda _: numbers) < 100
     producer.ask(f"ABORT {run}")
-    producer.ask(begin)
-    producer.ask(f"PUT {run} temp 0 {numbers}")
+    assert send_run(producer, run, largest_grid(), [0], ["temp"], lambda _: numbers) == 1
     producer.ask(f"ABORT {run}")
 
 
@@ -50,14 +37,12 @@ def check_big_run(_=None):
 
 
 def check_longest_route():
-    times = (datetime.datetime(2027, 1, 7) + datetime.timedelta(hours=i) for i in range(3300))
-    waypoints = " ".join(f"0,0@{time:%Y-%m-%dT%HZ}" for time in times)
-    rows = pinned_reader().fetch_all(f"ROUTE {ALL_FIELDS} {waypoints}", 240)
-    assert len(rows) == 3300 and rows[511].endswith("=511:long@2027-01-07T00Z+511"), rows[511]
+    rows = pinned_reader().fetch_all(route(LONG, LONG_FIELDS_TEXT), 240)
+    assert len(rows) == LONG and rows[511].endswith("=511:long@2027-01-07T00Z+511"), rows[511]
 
-    rows = pinned_reader().fetch_all(f"ROUTE wind_speed,{','.join(FIELDS[1:])} {waypoints}", 240)
+    rows = pinned_reader().fetch_all(route(LONG, ",".join(["wind_speed", *LONG_FIELDS[1:]])), 240)
     speeds = [row.split()[2].split("+")[0] for row in rows]
-    assert speeds == [f"wind_speed=1414213.562:{GALE}"] * 3300, set(speeds)
+    assert speeds == [f"wind_speed=1414213.562:{GALE}"] * LONG, set(speeds)
 
 
 def check_crowd():
@@ -67,7 +52,7 @@ def check_crowd():
     while (reply := (client := Client()).reply_to("UNPIN")) == ["OK"]:
         crowd.append(client)
     assert reply == ["ERR", "busy"] and len(crowd) >= 100, (reply, len(crowd))
-    load(Client(is_producer=True), "storm@2027-01-07T00Z", BIG_GRID, [0], ["temp"], big_piece)
+    commit_run(Client(is_producer=True), STORM, largest_grid(), [0], ["temp"], big_piece)
     for client in crowd:
         client.ask("UNPIN")
 
@@ -77,14 +62,14 @@ def main():
     producer = Client(is_producer=True)
 
     # The largest grid, in a run that's larger than one change to the store may be.
-    load(producer, BIG, BIG_GRID, range(10), ["rain"], big_piece)
+    commit_run(producer, BIG, largest_grid(), range(10), ["rain"], big_piece)
     fill_memory(producer)
 
     # The most pieces in a run, the strongest wind, and then the most runs.
-    load(producer, "long@2027-01-07T00Z", "lat=0 lon=0", range(512), FIELDS, str)
-    load(producer, GALE, "lat=0..0/2 lon=0", [0, 9999], ["u", "v"], lambda _: "-1000000")
+    commit_run(producer, "long@2027-01-07T00Z", "lat=0 lon=0", range(512), LONG_FIELDS, str)
+    commit_run(producer, GALE, "lat=0..0/2 lon=0", [0, 9999], ["u", "v"], lambda _: "-1000000")
     for i in range(497):
-        load(producer, f"m{i}@2027-01-07T00Z", "lat=0 lon=0", [0], FIELDS[:1], str)
+        commit_run(producer, f"m{i}@2027-01-07T00Z", "lat=0 lon=0", [0], LONG_FIELDS[:1], str)
 
     server.kill_and_restart()
     assert len(Client().listing("PIN")[1]) == 500

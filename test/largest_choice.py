@@ -3,9 +3,8 @@
 import time
 from concurrent.futures import ThreadPoolExecutor
 
+from support.loads import LONG_FIELDS, LONG_FIELDS_TEXT, commit_run
 from support.server import Client, Server
-
-FIELDS = [f"{'f' * 30}{i:02}" for i in range(32)]
 
 # Names that differ only at their ends are the slowest to tell apart.
 RUNS = [f"{'m' * 29}{i:03}@2027-01-07T00Z" for i in range(500)]
@@ -19,29 +18,26 @@ CHOICES = [
 ]
 
 
-def load(runs):
+def commit_runs(runs):
     producer = Client(is_producer=True)
     for run in runs:
-        producer.ask(f"BEGIN {run} lat=0..0 lon=0..0 hours=0,300 fields={','.join(FIELDS)}")
-        for field in FIELDS:
-            for lead in [0, 300]:
-                producer.ask(f"PUT {run} {field} {lead} {lead}")
-        producer.ask(f"COMMIT {run}")
+        commit_run(producer, run, "lat=0..0 lon=0..0", [0, 300], LONG_FIELDS, str)
 
 
 def seconds_to_fetch(reader, words, listed):
     assert reader.listing(" ".join(["USE", *words])) == ([], listed), words
     began = time.monotonic()
-    rows = reader.fetch_all(f"POINT {','.join(FIELDS)} 5,5 2027-01-07T00Z..2027-01-16T23Z", 240)
+    rows = reader.fetch_all(f"POINT {LONG_FIELDS_TEXT} 5,5 2027-01-07T00Z..2027-01-16T23Z", 240)
     seconds = time.monotonic() - began
-    assert [row.split()[2:] for row in rows] == [[f"{field}=gap:no_area" for field in FIELDS]] * 240
+    gaps = [f"{field}=gap:no_area" for field in LONG_FIELDS]
+    assert [row.split()[2:] for row in rows] == [gaps] * 240
     return seconds
 
 
 def main():
     Server(512)
     with ThreadPoolExecutor(50) as pool:
-        list(pool.map(load, (RUNS[i::50] for i in range(50))))
+        list(pool.map(commit_runs, (RUNS[i::50] for i in range(50))))
     reader = Client()
     reader.listing("PIN")
 

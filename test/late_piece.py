@@ -2,17 +2,18 @@
 """Has a producer go away with the largest piece unanswered, and carry on over a new connection."""
 import time
 
+from support.loads import largest_grid, largest_values
 from support.server import Client, Server
 
 RUN = "m@2027-01-07T00Z"
 
 
-def begin(latitudes="0..9.99"):
-    return f"BEGIN {RUN} lat={latitudes}/0.01 lon=0..19.99/0.01 hours=0 fields=t"
+def begin(south=0):
+    return f"BEGIN {RUN} {largest_grid(south)} hours=0 fields=t"
 
 
 def put(value):
-    return f"PUT {RUN} t 0 {f'{value} ' * 2_000_000}"
+    return f"PUT {RUN} t 0 {largest_values(value)}"
 
 
 def carry_on_with(*requests):
@@ -29,8 +30,8 @@ def carry_on_with(*requests):
 
 
 Server(2048)
-for latitudes in ["0..9.99", "50..59.99"]:
-    producer = carry_on_with(f"ABORT {RUN}", begin(latitudes))
+for south in [0, 50]:
+    producer = carry_on_with(f"ABORT {RUN}", begin(south))
     assert (reply := producer.reply_to(f"COMMIT {RUN}")) == ["ERR", "incomplete"], reply
     producer.ask(f"ABORT {RUN}")
 

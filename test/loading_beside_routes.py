@@ -1,7 +1,6 @@
 #!/usr/bin/env python3
 """Has a producer load runs while idle readers keep all the long routes that they can."""
-from support.crowds import hour
-from support.loads import begin_large_run, commit_fillers, filler, large_piece
+from support.loads import begin_large_run, commit_fillers, filler, hour, large_piece
 from support.routes import LONG, Traveler, crowd, route_count
 from support.server import Client, new_server
 

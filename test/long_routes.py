@@ -1,18 +1,11 @@
 #!/usr/bin/env python3
 """Has readers keep as many of the longest routes as they can, on servers that are ever fuller."""
-from support.crowds import FIELDS, Reader, fetching, hour, until_not_busy
-from support.loads import ISSUED, LONG_FIELDS, Loader, commit_fillers, commit_wide_run
-from support.routes import share
+from support.crowds import Reader, fetching, until_not_busy
+from support.loads import LONG_FIELDS_TEXT, STATIONS, commit_fillers, commit_wide_run, load_stations
+from support.routes import LONG, route, share
 from support.server import Client, new_server
 
-STATIONS = f"{'s' * 32}@{ISSUED}"
-
-
-def route(waypoint_count):
-    return f"ROUTE {FIELDS} {' '.join(f'0,0@{hour(lead)}' for lead in range(waypoint_count))}"
-
-
-LONGEST, PRODUCERS_LONGEST = route(3300), route(1_750_000)
+LONGEST, PRODUCERS_LONGEST = route(LONG, LONG_FIELDS_TEXT), route(1_750_000, LONG_FIELDS_TEXT)
 
 
 def open_route(reader, request=LONGEST):
@@ -29,7 +22,7 @@ def check(megabytes, filler_count):
     print(f"{megabytes}M, with up to {filler_count} fillers", flush=True)
     producer = Client(is_producer=True)
     commit_wide_run(producer)
-    assert not Loader(4).load(STATIONS, 1, LONG_FIELDS, 512)
+    assert not load_stations(4)
     is_full = commit_fillers(producer, range(filler_count)) < filler_count
 
     signed_in = Reader(pause=0, is_producer=True)
@@ -40,7 +33,7 @@ def check(megabytes, filler_count):
         opened += [open_route(reader) for _ in range(8)]
         if not opened[-1]:
             reader.open_point()
-    assert sum(opened) == share(megabytes) // 3300
+    assert sum(opened) == share(megabytes) // LONG
 
     with fetching(readers):
         assert is_full or commit_fillers(producer, [filler_count]) == 1

@@ -1,16 +1,17 @@
 #!/usr/bin/env python3
 """Removes a run of the most pieces from a tiny full server, whose readers hold all that they can."""
-from support.crowds import FIELDS, Reader, hour
-from support.loads import ISSUED, LONG_FIELDS, Loader, commit_fillers, commit_wide_run, large_piece
+from support.crowds import Reader
+from support.loads import LONG_FIELDS_TEXT, STATIONS
+from support.loads import commit_fillers, commit_wide_run, large_piece, load_stations
+from support.routes import LONG, route
 from support.server import Client, Server
 
-STATIONS = f"{'s' * 32}@{ISSUED}"
-ROUTE = f"ROUTE {FIELDS} {' '.join(f'0,0@{hour(lead)}' for lead in range(3300))}"
+ROUTE = route(LONG, LONG_FIELDS_TEXT)
 
 Server(24)
 producer = Client(is_producer=True)
 commit_wide_run(producer)
-assert Loader(1).load(STATIONS, 1, LONG_FIELDS, 512) <= {"full"}
+assert load_stations(1) <= {"full"}
 assert commit_fillers(producer, range(9)) < 9
 
 readers = [Reader() for _ in range(3)]

@@ -1,20 +1,14 @@
 """Readers who fetch the longest rows together, and check each one."""
 import contextlib
-import datetime
 import functools
 import threading
 import time
 from concurrent.futures import ThreadPoolExecutor
 
-from support.loads import ISSUED, LONG_FIELDS, WIDE
+from support.loads import ISSUED, LONG_FIELDS, LONG_FIELDS_TEXT, WIDE, hour
 from support.server import Client
 
-FIELDS = ",".join(LONG_FIELDS)
-POINT = f"POINT {FIELDS} 0,0 {ISSUED}..2027-12-07T00Z"
-
-
-def hour(lead):
-    return f"{datetime.datetime(2027, 1, 7) + datetime.timedelta(hours=lead):%Y-%m-%dT%HZ}"
+POINT = f"POINT {LONG_FIELDS_TEXT} 0,0 {ISSUED}..2027-12-07T00Z"
 
 
 @functools.cache

@@ -1,16 +1,53 @@
-"""Runs that fill a server."""
+"""The runs that several scripts use, and how they're loaded."""
+import datetime
+import itertools
 from concurrent.futures import ThreadPoolExecutor
 
 from support.server import Client
 
 ISSUED = "2027-01-07T00Z"
-LONG_FIELDS = [f"{'f' * 30}{i:02}" for i in range(32)]
 WIDE = f"{'w' * 32}@{ISSUED}"
+STATIONS = f"{'s' * 32}@{ISSUED}"
 LARGE = f"large@{ISSUED}"
+
+# The most fields, with the longest names, and then as a request has them.
+LONG_FIELDS = [f"{'f' * 30}{i:02}" for i in range(32)]
+LONG_FIELDS_TEXT = ",".join(LONG_FIELDS)
+
+
+def hour(lead):
+    return f"{datetime.datetime(2027, 1, 7) + datetime.timedelta(hours=lead):%Y-%m-%dT%HZ}"
 
 
 def grid_of(point_count):
     return f"lat=0..{(point_count - 1) / 1e6:.6f}/0.000001 lon=0"
+
+
+def largest_grid(south=0):
+    return f"lat={south}..{south + 9}.99/0.01 lon=0..19.99/0.01"
+
+
+def largest_values(value):
+    """The text of a piece that has this value at each point of the largest grid."""
+    return f"{value} " * 2_000_000
+
+
+def send_run(producer, run, grid, leads, fields, numbers):
+    """Begins a run, and sends its pieces until one gets `full`. Returns how many were accepted.
+    `numbers` gives the text of the piece at a lead."""
+    producer.ask(f"BEGIN {run} {grid} hours={','.join(map(str, leads))} fields={','.join(fields)}")
+    for count, (field, lead) in enumerate(itertools.product(fields, leads)):
+        if (reply := producer.reply_to(f"PUT {run} {field} {lead} {numbers(lead)}")) != ["OK"]:
+            assert reply == ["ERR", "full"], reply
+            return count
+    return len(fields) * len(leads)
+
+
+def commit_run(producer, run, grid, leads, fields, numbers):
+    """Sends a run that has to fit, and commits it."""
+    accepted = send_run(producer, run, grid, leads, fields, numbers)
+    assert accepted == len(fields) * len(leads), f"{run} got `full` after {accepted} pieces"
+    producer.ask(f"COMMIT {run}")
 
 
 class Loader:
@@ -40,11 +77,12 @@ class Loader:
 
 def commit_wide_run(producer):
     """Its rows are the longest that there can be, for 10,000 hours."""
-    producer.ask(f"BEGIN {WIDE} lat=0 lon=0 hours=0,9999 fields={','.join(LONG_FIELDS)}")
-    for field in LONG_FIELDS:
-        for lead in [0, 9999]:
-            producer.ask(f"PUT {WIDE} {field} {lead} -999999.999")
-    producer.ask(f"COMMIT {WIDE}")
+    commit_run(producer, WIDE, "lat=0 lon=0", [0, 9999], LONG_FIELDS, lambda _: "-999999.999")
+
+
+def load_stations(connection_count):
+    """Sends the run that takes the most room to remove. Returns the words of any refusals."""
+    return Loader(connection_count).load(STATIONS, 1, LONG_FIELDS, 512)
 
 
 def filler(number):
@@ -53,21 +91,18 @@ def filler(number):
 
 def commit_fillers(producer, numbers):
     """Commits a run of 4 MB for each number, until a piece gets `full`. Returns how many."""
-    count = 0
+    grid, count = "lat=0..9.9/0.1 lon=0..9.9/0.1", 0
     for run in map(filler, numbers):
-        producer.ask(f"BEGIN {run} lat=0..9.9/0.1 lon=0..9.9/0.1 hours=0..99 fields=t")
-        for lead in range(100):
-            if (reply := producer.reply_to(f"PUT {run} t {lead} {'1 ' * 10_000}")) != ["OK"]:
-                assert reply == ["ERR", "full"], reply
-                return count
+        if send_run(producer, run, grid, range(100), ["t"], lambda _: "1 " * 10_000) < 100:
+            break
         producer.ask(f"COMMIT {run}")
         count += 1
     return count
 
 
 def begin_large_run(producer):
-    producer.ask(f"BEGIN {LARGE} lat=0..9.99/0.01 lon=0..19.99/0.01 hours=0..7 fields=t")
+    producer.ask(f"BEGIN {LARGE} {largest_grid()} hours=0..7 fields=t")
 
 
 def large_piece(value):
-    return f"PUT {LARGE} t 0 {f'{value} ' * 2_000_000}"
+    return f"PUT {LARGE} t 0 {largest_values(value)}"

@@ -1,15 +1,15 @@
 """Readers who open long routes."""
 import functools
 
-from support.crowds import hour
+from support.loads import hour
 from support.server import Client
 
-LONG = 3300
+LONG = 3300  # about the most waypoints that fit in a line of 64 KiB
 
 
 @functools.cache
-def route(waypoint_count):
-    return f"ROUTE t {' '.join(f'0,0@{hour(lead)}' for lead in range(waypoint_count))}"
+def route(waypoint_count, fields="t"):
+    return f"ROUTE {fields} {' '.join(f'0,0@{hour(lead)}' for lead in range(waypoint_count))}"
 
 
 def share(megabytes):
