@@ -2,19 +2,12 @@
 """Has producers sign in and load a run while readers have every connection that they can get."""
 import time
 
+from support.crowds import fill_seats
 from support.loads import commit_run
 from support.server import TOKENS, Client, Server
 
 FIRST, SECOND = "ukv@2027-01-07T00Z", "ukv@2027-01-07T01Z"
 GRID = "lat=50..51 lon=0..1"
-
-
-def fill_with_readers():
-    readers = []
-    while (reply := (client := Client()).reply_to("UNPIN")) == ["OK"]:
-        readers.append(client)
-    assert reply == ["ERR", "busy"] and client.is_closed_by_server(), reply
-    return readers
 
 
 def get_in(request, seconds):
@@ -36,7 +29,7 @@ def check_loading_in_a_crowd():
     assert first.listing("FETCH 1 1") == (["more"], [f"2027-01-07T00Z 50,0 temp=5:{FIRST}+0"])
     ann.close()
 
-    others = fill_with_readers()
+    others = fill_seats()
     assert len(others) >= 100, len(others)
     anns = [Client() for _ in range(8)]
     for ann in anns:

@@ -2,6 +2,7 @@
 """Runs the largest requests through the built server, fills its memory, and kills it."""
 from concurrent.futures import ThreadPoolExecutor
 
+from support.crowds import fill_seats
 from support.loads import LONG_FIELDS, LONG_FIELDS_TEXT
 from support.loads import commit_run, largest_grid, largest_values, send_run
 from support.routes import LONG, route
@@ -48,10 +49,8 @@ def check_longest_route():
 def check_crowd():
     """A reader that there's no room for is told so, and those that have a place are still served,
     even after a producer has loaded the largest grid."""
-    crowd = []
-    while (reply := (client := Client()).reply_to("UNPIN")) == ["OK"]:
-        crowd.append(client)
-    assert reply == ["ERR", "busy"] and len(crowd) >= 100, (reply, len(crowd))
+    crowd = fill_seats()
+    assert len(crowd) >= 100, len(crowd)
     commit_run(Client(is_producer=True), STORM, largest_grid(), [0], ["temp"], big_piece)
     for client in crowd:
         client.ask("UNPIN")

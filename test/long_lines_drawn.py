@@ -1,6 +1,7 @@
 #!/usr/bin/env python3
 """Sends lines of drawn lengths to servers that are ever fuller, from one producer and from several.
 Each gets a true answer, on a connection that stays open."""
+import functools
 import random
 from concurrent.futures import ThreadPoolExecutor
 
@@ -28,14 +29,17 @@ def drawn_request(producer, run):
     return line, replies
 
 
-def check_alone(producer, line, replies):
-    reply = producer.reply_to(line)
-    assert reply and reply[-1] in replies, (line[:50], len(line), reply)
+def check_together(producers):
+    """Each sends a drawn line at once. One that's alone is never told that the server is busy."""
 
+    def check_reply(producer, line, replies):
+        send = functools.partial(producer.reply_to, line)
+        reply = send() if len(producers) == 1 else until_not_busy(send)
+        assert reply and reply[-1] in replies, (line[:50], len(line), reply)
 
-def check_among_others(producer, line, replies):
-    reply = until_not_busy(lambda: producer.reply_to(line))
-    assert reply and reply[-1] in replies, (line[:50], len(line), reply)
+    requests = [drawn_request(producer, f"p{i}@{ISSUED}") for i, producer in enumerate(producers)]
+    with ThreadPoolExecutor(len(producers)) as pool:
+        list(pool.map(check_reply, producers, *zip(*requests)))
 
 
 def check(megabytes):
@@ -43,10 +47,8 @@ def check(megabytes):
     producers = [Client(is_producer=True) for _ in range(8)]
     step = megabytes // 20
     for first in range(0, 5 * step, step):
-        for check_one, count in [(check_alone, 1), (check_among_others, len(producers))]:
-            requests = [drawn_request(producers[i], f"p{i}@{ISSUED}") for i in range(count)]
-            with ThreadPoolExecutor(count) as pool:
-                list(pool.map(check_one, producers, *zip(*requests)))
+        check_together(producers[:1])
+        check_together(producers)
         commit_fillers(producers[0], range(first, first + step))
 
     assert producers[0].reply_to("x" * (MAX_LINE + 1)) == ["ERR", "too_long"]

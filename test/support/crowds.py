@@ -1,4 +1,4 @@
-"""Readers who fetch the longest rows together, and check each one."""
+"""Crowds of readers, who are idle, or who fetch the longest rows together and check each one."""
 import contextlib
 import functools
 import threading
@@ -23,6 +23,15 @@ def until_not_busy(attempt):
         assert time.monotonic() < deadline, "still busy after a minute"
         time.sleep(0.05)
     return reply
+
+
+def fill_seats():
+    """Connects idle readers until one is turned away. Returns those that were served."""
+    readers = []
+    while (reply := (client := Client()).reply_to("UNPIN")) == ["OK"]:
+        readers.append(client)
+    assert reply == ["ERR", "busy"] and client.is_closed_by_server(), reply
+    return readers
 
 
 class Reader(Client):
