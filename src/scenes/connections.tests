@@ -2,7 +2,7 @@
 import server/scenarios { checkpoint, send_sigterm, write_bytes }
 import /src/main { with_server }
 import ./clients { cells_at, expect_listing, send, send_all, sign_in, start_line, token_of }
-import ./samples { begin_fine, begin_m, fine, m }
+import ./samples { begin_fine, begin_m, fine, load_tiny_m, m }
 
 with scenarios
 
@@ -19,6 +19,20 @@ test "a wrong token closes the connection" {
     reply = write_bytes("stranger", "AUTH guess\nAUTH {token_of("ann")}\n", 1s)
     expect reply.bytes() == "ERR bad_token\n"
     expect reply.is_closed()
+  })
+}
+
+test "signing in as another producer replaces the first, and keeps the connection's cursors" {
+  with_server(() => {
+    load_tiny_m()
+    for request in ["PIN", "POINT t 0,0 2027-01-07T00Z..2027-01-07T01Z", "FETCH 1 1"] {
+      expect send("ann", request).starts_with("OK 1")
+    }
+
+    sign_in("ann", "bo")
+    expect send("ann", "LOADS") == "OK 0"
+    expect send("ann", "DROP {m}") == "ERR not_yours"
+    expect send("ann", "FETCH 1 1") == "OK 1 done\n2027-01-07T01Z 0,0 t=2:{m}+1"
   })
 }
 

@@ -2,8 +2,10 @@
 import tasks
 import server/scenarios { power_loss, set_disk_fault, start }
 import /src/main { with_server }
-import ./clients { send, send_all, sign_in }
-import ./samples { begin_at, begin_fine, fine, last_piece_of_fine, load_fine, load_most_of_fine }
+import ./clients { expect_listing, send, send_all, sign_in, token_of }
+import ./samples {
+  begin_at, begin_fine, fine, last_piece_of_fine, load_fine, load_most_of_fine, load_tiny_m, m,
+}
 
 with scenarios
 
@@ -175,6 +177,24 @@ test "a model's name is its producer's from its first run's BEGIN until its last
     expect send("ann again", "DROP ukv@2027-01-07T01Z") == "OK"
     expect send("bo again", begin_at("ukv", 2)) == "OK 2"
     expect send("ann again", begin_at("ukv", 3)) == "ERR not_yours"
+  })
+}
+
+test "a producer who is renamed loses its runs and their model's name until its old name is back" {
+  with_server(() => {
+    load_tiny_m()
+    start(["TOKENS=anna:{token_of("ann")}"])
+    expect send("anna", "AUTH {token_of("ann")}") == "OK anna"
+    expect send("anna", "LOADS") == "OK 0"
+    for request in ["DROP {m}", begin_at("m", 6)] {
+      expect send("anna", request) == "ERR not_yours"
+    }
+
+    expect_listing("PIN", [m])
+
+    start(["TOKENS=ann:{token_of("ann")}"])
+    sign_in("ann again")
+    expect send("ann again", "DROP {m}") == "OK"
   })
 }
 

@@ -1,8 +1,8 @@
 // A reader pins the runs, and fetches timelines through cursors.
 import server/scenarios { wait }
 import /src/main { with_server }
-import ./clients { send, send_all }
-import ./samples { fine, fine_at_seven, load_fine, open_seven }
+import ./clients { expect_listing, fetch_cells, open_cursor, send, send_all, sign_in }
+import ./samples { fine, fine_at_seven, load_fine, load_run, m, open_seven }
 
 with scenarios
 
@@ -54,6 +54,31 @@ test "a route changes runs as it leaves a grid, and its rain is taken at one pla
       "2027-01-07T08Z 52,1 rain=0.334:{coarse}+6..9",
       "2027-01-07T09Z 53,2 rain=gap:no_area",
     ]
+  })
+}
+
+test "only the field named rain is read as running totals" {
+  with_server(() => {
+    sign_in("ann")
+    load_run(m, "lat=0 lon=0 hours=0,3", "rain,snow", [(0, ["0", "0"]), (3, ["6", "6"])])
+    expect_listing("PIN", [m])
+    expect fetch_cells(open_cursor("POINT rain,snow 0,0 2027-01-07T00Z..2027-01-07T03Z"), 9) == [
+      "rain=gap:no_hour snow=0:{m}+0",
+      "rain=2:{m}+0..3 snow=2:{m}+0..3",
+      "rain=2:{m}+0..3 snow=4:{m}+0..3",
+      "rain=2:{m}+0..3 snow=6:{m}+3",
+    ]
+  })
+}
+
+test "a run's hours count on through a leap day" {
+  with_server(() => {
+    sign_in("ann")
+    run = "m@2028-02-28T23Z"
+    load_run(run, "lat=0 lon=0 hours=0,25", "t", [(0, ["0"]), (25, ["25"])])
+    expect_listing("PIN", [run])
+    expect send("reader", "POINT t 0,0 2028-02-29T23Z..2028-03-01T01Z") == "OK 1 3"
+    expect fetch_cells("1", 3) == ["t=24:{run}+0..25", "t=25:{run}+25", "t=gap:no_hour"]
   })
 }
 

@@ -47,6 +47,12 @@ pub fn read_m(hour: Int) -> Text {
   cells_at(hour, "t", "0,0")
 }
 
+// Signs Ann in, and has her commit a run of that name with one point, whose values are 1 and 2.
+pub fn load_tiny_m() {
+  sign_in("ann")
+  load_run(m, "lat=0 lon=0 hours=0..1", "t", [(0, ["1"]), (1, ["2"])])
+}
+
 pub fn begin_at(model: Str, hour: Int) -> Text {
   "BEGIN {model}@2027-01-07T0{hour}Z lat=50..51 lon=0..1 hours=0..1 fields=temp"
 }
