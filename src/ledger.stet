@@ -1,4 +1,4 @@
-// Counts how much of some room each of its holders has.
+// Counts how much of some room each *hold* has. Lines and routes have a ledger each.
 
 pub type Ledger { sizes: Map<Int, Size> = Map(), pub readonly total: Int = 0, last_id: Int = 0 }
   claim @total == @sizes.values().sum()

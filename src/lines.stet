@@ -1,12 +1,12 @@
 // Reads the lines that a client sends. A long one is only kept while there's room to carry it out.
 import server/listener
 import ./grid { max_points }
-import ./holds { Growth, Hold }
+import ./line_holds { Growth, LineHold }
 import ./long_queries { EarlyWaypoints }
 import ./memory
 import ./protocol { Request }
 import ./rejection { Rejection }
-import ./route_share { RouteShare }
+import ./route_holds { RouteHolds }
 
 const max_line_size = 64 << 10
 
@@ -32,7 +32,7 @@ pub fn Line.request(self) -> Request {
 }
 
 // `hold` is given the room that the request needs.
-pub fn read(edit connection: listener.Connection, is_producer: Bool, hold: Hold) -> Line {
+pub fn read(edit connection: listener.Connection, is_producer: Bool, hold: LineHold) -> Line {
   if connection.buffered_size() == 0 { connection.fill_buffer() }
   date = Clock.monotonic()
   if not is_producer {
@@ -65,17 +65,17 @@ fn Arrival.next_part(edit self, edit connection: listener.Connection) -> List<u8
   part
 }
 
-fn Arrival.read_rest(edit self, edit connection: listener.Connection, hold: Hold) {
-  var growth = hold.grow_to(peak_memory(@size))
+fn Arrival.read_rest(edit self, edit connection: listener.Connection, hold: LineHold) {
+  var growth = hold.resize(peak_memory(@size))
   while growth is :granted and not @is_whole {
     part = @next_part(edit connection)
-    growth = hold.grow_to(peak_memory(@size))
+    growth = hold.resize(peak_memory(@size))
     if growth is :granted { @line.bytes.extend(part) }
   }
 
   if growth is :granted { return }
   @line = Line { bytes: copy @line.bytes.first_items(max_line_size), date: @line.date }
-  hold.shrink_to(0)
+  hold.release()
   while not @is_whole { _ = @next_part(edit connection) }
 
   @line.refusal = refusal_of(@line.bytes, @size, growth)
@@ -83,11 +83,11 @@ fn Arrival.read_rest(edit self, edit connection: listener.Connection, hold: Hold
 
 // Reads a POINT or a ROUTE to its end, unless it's malformed. It's never refused here. If its
 // waypoints don't fit beside the other lines, it waits for the room that's kept for them.
-fn Arrival.read_query(edit self, edit connection: listener.Connection, hold: Hold) {
-  @line.early_waypoints = EarlyWaypoints(RouteShare.capacity())
-  while @shorten_until(edit connection, size => hold.grow_to(size) is not :granted) {
+fn Arrival.read_query(edit self, edit connection: listener.Connection, hold: LineHold) {
+  @line.early_waypoints = EarlyWaypoints(RouteHolds.capacity())
+  while @shorten_until(edit connection, size => hold.resize(size) is not :granted) {
     _ = memory.with_room_for_route(() => {
-      hold.shrink_to(0)
+      hold.release()
       connection.mark_idle()  // The line's time starts again, since the wait wasn't its sender's.
       @shorten_until(edit connection, size => size == 0)
     }) else fail listener.EndReason.draining
@@ -104,7 +104,7 @@ fn Arrival.shorten_until(
   while not @is_whole {
     @line.bytes = @line.early_waypoints.shorten(@line.bytes)
     if @line.bytes.size > long_queries.max_shortened_size { break }
-    count = route_share.counted(@line.early_waypoints.kept_count())
+    count = route_holds.counted(@line.early_waypoints.kept_count())
     if should_stop(count * memory.bytes_per_waypoint) { return true }
     part = @next_part(edit connection)
     @line.bytes.extend(part)
@@ -135,5 +135,5 @@ fn refusal_of(start: [u8], size: Size, growth: Growth) -> Rejection {
   }
 
   if growth is :too_large { return :full }
-  if memory.is_full() or memory.room_for(:request) < peak_memory(size) { :full } else { :busy }
+  if memory.is_full() or memory.room_under(:lines) < peak_memory(size) { :full } else { :busy }
 }

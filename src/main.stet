@@ -9,10 +9,10 @@ import server/config
 import server/listener
 import server/rules
 import server/saved_state
-import ./holds { HeldLines, Holds }
+import ./line_holds { LineHolds, LineLedger }
 import ./memory
 import ./producing
-import ./route_share { RouteShare, Share }
+import ./route_holds { RouteHolds, RouteLedger }
 import ./seating { Seating, Seats }
 import ./state { database }
 import ./talk
@@ -22,7 +22,7 @@ data Options is cli.Cli {
   data: cli.File?,      // the folder that holds the runs (data by default)
 }
 
-fn main() { run(talk.options, memory.route_share()) }
+fn main() { run(talk.options, memory.waypoints_in_share()) }
 
 // The tests pass other limits, since a simulated machine has room for any crowd.
 fn run(limits: listener.Options, max_waypoints: Size) {
@@ -37,7 +37,9 @@ fn run(limits: listener.Options, max_waypoints: Size) {
     })
 
     connections = limits.effective_max_connections()
-    with Seating = Seats(connections), Holds = HeldLines {}, RouteShare = Share(max_waypoints) {
+    with Seating = Seats(connections),
+        LineHolds = LineLedger {},
+        RouteHolds = RouteLedger(max_waypoints) {
       database.upkeep().run(() => serve(options.listen, limits, tokens))
     }
   }

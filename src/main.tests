@@ -10,7 +10,7 @@ pub fn with_server(scenario: fn()) { scenarios.run(main, settings: settings, sce
 pub fn with_limits(connections: Int? = none, waypoints: Size? = none, scenario: fn()) {
   limits = listener.Options { ..talk.options, max_connections: connections }
   scenarios.run(() => {
-    run(limits, waypoints else memory.route_share())
+    run(limits, waypoints else memory.waypoints_in_share())
     0
   }, settings: settings, scenario)
 }

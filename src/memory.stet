@@ -7,11 +7,11 @@ import server/slots
 import ./declaration { max_fields, max_leads }
 import ./rejection { Rejection }
 
-// A ceiling is this share of the limit, less `kept_size`.
-pub table Use | percent: Int {
-  new_piece   | 66
-  new_run     | 68  // Beginning one, or committing it.
-  request     | 68  // What pieces take while they're being read and saved.
+// Each is this percentage of the limit, less `kept_size`.
+pub table Ceiling | percent: Int {
+  new_piece       | 66
+  new_run         | 68  // Beginning one, or committing it.
+  lines           | 68  // What pieces take while they're being read and saved.
 }
 
 // This was measured for removing a run with the longest names. Committing or listing takes less.
@@ -30,15 +30,17 @@ fn lasting_size() -> Int {
 }
 
 // Returns how far the server's runs are below the ceiling. It's negative if they're above it.
-pub fn room_for(use: Use) -> Int { limit() / 100 * use.percent - kept_size() - lasting_size() }
+pub fn room_under(ceiling: Ceiling) -> Int {
+  limit() / 100 * ceiling.percent - kept_size() - lasting_size()
+}
 
-pub fn is_full() -> Bool { room_for(:new_piece) < 0 }
+pub fn is_full() -> Bool { room_under(:new_piece) < 0 }
 
 // A waypoint has 12 bytes, and a list's memory is rounded up.
 pub const bytes_per_waypoint = 16
 
-// How many waypoints the open long routes may have between them. They get 1% of the limit.
-pub fn route_share() -> Size { limit() / 100 / bytes_per_waypoint }
+// How many waypoints the open long routes may have between them. Their share is 1% of the limit.
+pub fn waypoints_in_share() -> Size { limit() / 100 / bytes_per_waypoint }
 
 // The other 1% is for one route that's still arriving. Returns none if the wait is cut short.
 pub fn with_room_for_route<R, E>(work: fn() -> R fails E) -> R? {

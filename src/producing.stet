@@ -80,7 +80,7 @@ fn on_whole_run<E>(id: RunId, work: fn() -> Text fails E) -> Text {
 
 // Returns the reply that confirms the change.
 fn save(producer: Str, id: RunId, change: Change) -> Text {
-  has_room = memory.room_for(:new_run) >= 0
+  has_room = memory.room_under(:new_run) >= 0
   database.change(rules.no_caller(), (state, _) => {
     entries = state.run_entries()
 

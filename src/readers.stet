@@ -4,7 +4,7 @@ import ./choices { Choice }
 import ./declaration { Fields }
 import ./memory
 import ./rejection { Rejection }
-import ./route_share
+import ./route_holds
 import ./runs { Run }
 import ./stitching { Lineup }
 import ./timelines { Cursor, Query, Row, answers }
@@ -91,7 +91,7 @@ pub fn Reader.pin_end(self) -> MonotonicTime? { @pin?.ends }
 
 pub fn Reader.counted_waypoints(self) -> Size {
   (@pin else return 0).cursors
-    .map((_, cursor) => route_share.counted(cursor.query.route.size))
+    .map((_, cursor) => route_holds.counted(cursor.query.route.size))
     .sum()
 }
 

@@ -5,7 +5,7 @@ import tasks
 import server/auth_throttle
 import server/config
 import server/listener
-import ./holds { Hold, Holds }
+import ./line_holds { LineHold, LineHolds }
 import ./lines { Line }
 import ./memory
 import ./producing
@@ -14,7 +14,7 @@ import ./readers { Reader }
 import ./reading
 import ./rejection { Rejection }
 import ./replies { Reply }
-import ./route_share { Portion }
+import ./route_holds { RouteHold }
 import ./seating { Seat, Seating }
 
 pub const options: listener.Options = listener.Options {
@@ -25,7 +25,7 @@ pub const options: listener.Options = listener.Options {
   memory_per_connection: 2 << 20,  // a reader's cursors and its largest reply
 }
 
-type Session { producer: Text? = none, seat: Seat? = none, reader: Reader, routes: Portion }
+type Session { producer: Text? = none, seat: Seat? = none, reader: Reader, route_hold: RouteHold }
 
 pub fn handle_connection(edit connection: listener.Connection, tokens: config.Tokens) {
   // No other rejection costs a client its connection, and so its pin. That includes `busy`.
@@ -40,14 +40,14 @@ pub fn handle_connection(edit connection: listener.Connection, tokens: config.To
     Session.admit failed _ or wait_for_client failed _ or listener.Connection.send failed _
   }
 
-  var session = Session { reader: Reader(), routes: Portion() }
+  var session = Session { reader: Reader(), route_hold: RouteHold() }
   loop {
     connection.mark_idle()  // A shutdown doesn't wait for a connection that is between requests.
-    hold = Hold()           // It lasts as long as the line does.
+    line_hold = LineHold()  // It lasts as long as the line does.
     is_producer = session.producer is not none
     line = wait_for_client(
       edit session,
-      () => lines.read(edit connection, is_producer, hold),
+      () => lines.read(edit connection, is_producer, line_hold),
     ) catch :too_long {
       session.admit()  // With no room, even this request gets `busy`.
       fail listener.EndReason.too_long
@@ -70,8 +70,8 @@ pub fn handle_connection(edit connection: listener.Connection, tokens: config.To
     }
 
     drop(line)  // Its waypoints mustn't be kept while the client is slow to take the reply.
-    drop(hold)
-    session.free_ended_routes()
+    drop(line_hold)
+    session.release_ended_routes()
     wait_for_client(edit session, () => {
       reply.write(part => connection.send(part))
       connection.flush()  // The next request may have arrived already, and may wait for the disk.
@@ -86,7 +86,7 @@ fn wait_for_client<R>(edit session: Session, wait: fn() -> R fails listener.EndR
   tasks.cancel_when_with(edit session, wait, lent => {
     if tasks.sleep(ends - Clock.monotonic()) is not :woke { return }
     lent.reader.unpin()
-    lent.free_ended_routes()
+    lent.release_ended_routes()
     _ = tasks.sleep(forever)  // Returning would cancel the wait.
   })
 }
@@ -164,25 +164,25 @@ fn Session.respond(edit self, socket: net.Conn, tokens: config.Tokens, line: Lin
 // A cursor's route is kept for as long as its reader likes.
 fn Session.hold_route(self, waypoint_count: Size) {
   // It takes none of the room for loading, and doesn't depend on how much of that is left.
-  claim never uses Holds
-  claim memory.room_for never called
+  claim never uses LineHolds
+  claim memory.room_under never called
 
   claim if succeeds {
-    Portion.resize(
-      size: @reader.counted_waypoints() + route_share.counted(waypoint_count)
+    RouteHold.resize(
+      size: @reader.counted_waypoints() + route_holds.counted(waypoint_count)
     ) returned true
   }
 
   // A reader is only told to try again if room is all that its route lacks.
-  claim if fails :busy { @reader.may_open() and Portion.resize returned false }
+  claim if fails :busy { @reader.may_open() and RouteHold.resize returned false }
 
   @reader.check_may_open()
-  if not @routes.resize(@reader.counted_waypoints() + route_share.counted(waypoint_count)) {
+  if not @route_hold.resize(@reader.counted_waypoints() + route_holds.counted(waypoint_count)) {
     fail Rejection.busy
   }
 }
 
-fn Session.free_ended_routes(self) { _ = @routes.resize(@reader.counted_waypoints()) }
+fn Session.release_ended_routes(self) { _ = @route_hold.resize(@reader.counted_waypoints()) }
 
 fn Session.is_admitted(self) -> Bool { @producer is not none or @seat is not none }
 
