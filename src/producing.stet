@@ -82,13 +82,13 @@ fn on_whole_run<E>(id: RunId, work: fn() -> Text fails E) -> Text {
 fn save(producer: Str, id: RunId, change: Change) -> Text {
   has_room = memory.room_under(:new_run) >= 0
   database.change(rules.no_caller(), (state, _) => {
-    entries = state.run_entries()
+    needs_room = state.would_begin_or_commit(id, change)
 
     // The clock is read here, since a run is only begun when its change has its turn.
     state.apply(producer, id, change, Clock.monotonic())
 
     // This comes last, so that a repeat still succeeds, and an invalid request keeps its word.
-    if state.run_entries() > entries and not has_room { fail Rejection.not_saved }
+    if needs_room and not has_room { fail Rejection.not_saved }
   })
 
   "OK"

@@ -251,8 +251,14 @@ pub fn State.piece_count(self, id: RunId) -> Size {
   @loads.read(id, load => load.declaration.piece_count()) else 0
 }
 
-// This rises when a run is begun, and again when it's committed.
-pub fn State.run_entries(self) -> Int { @loads.size() + @visible.size() }
+// Whether the change is a BEGIN or a COMMIT, and isn't just a repeat of one.
+pub fn State.would_begin_or_commit(self, id: RunId, change: Change) -> Bool {
+  match change {
+    :begin(_) => not @loads.has(id)
+    :commit => not @is_committed(id)
+    :put(..) | :abort | :drop => false
+  }
+}
 
 pub fn State.missing_pieces(self, producer: Str, id: RunId) -> List<(Name, Lead)> {
   declared = @own_load(producer, id).declaration
