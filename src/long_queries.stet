@@ -1,7 +1,7 @@
 // Shortens a long POINT's or ROUTE's line as it arrives, so that even a full server can read it.
 // Its padding is dropped, and its waypoints are set aside. What's left is parsed like any line.
 import ./arguments
-import ./protocol { ReaderRequest }
+import ./protocol
 import ./routes { Route, Waypoint }
 import ./timelines { Query }
 
@@ -11,53 +11,81 @@ const spaces = ascii_set_where(byte => byte.is_space())
 const max_zeros = 1100
 
 // What's left of a valid line is its fields and two waypoints at most, which can't be this long.
-pub const max_shortened_size = 32 << 10
+const max_shortened_size = 32 << 10
 
 pub fn is_query(start: [u8]) -> Bool { start.starts_with("POINT ") or start.starts_with("ROUTE ") }
 
 // The waypoints that have been set aside. Past `limit`, the route can't be opened, so they're only
 // counted. They're kept in parts, since one growing list would need up to three times the memory.
-pub type EarlyWaypoints { limit: Size, pub readonly count: Size, parts: List<List<Waypoint>> }
+pub type EarlyWaypoints { limit: Size, count: Size, parts: List<List<Waypoint>> }
   claim @all().size == @kept_count()
-
-pub fn EarlyWaypoints.new(limit: Size) -> EarlyWaypoints {
-  EarlyWaypoints { limit, count: 0, parts: [] }
-}
 
 pub fn EarlyWaypoints.kept_count(self) -> Size {
   if @count <= @limit { @count } else { 0 }
 }
 
-pub spec fn EarlyWaypoints.all(self) -> List<Waypoint> { @parts.flat_map(part => part) }
+spec fn EarlyWaypoints.all(self) -> List<Waypoint> { @parts.flat_map(part => part) }
 
-// `start` is what was left of the line, and what has arrived since. Returns what's left now.
-pub fn EarlyWaypoints.shorten(edit self, start: [u8]) -> List<u8> {
-  (waypoints, rest) = split_off_waypoints(start) else return without_padding(start)
+fn EarlyWaypoints.add(edit self, take waypoints: List<Waypoint>) {
   @count += waypoints.size
   if @count <= @limit { @parts.push(waypoints) } else { @parts.clear() }
-  without_padding(rest)
 }
 
-// Puts the waypoints back in the request that was parsed from the shortened line.
-pub fn EarlyWaypoints.restore(self, take request: ReaderRequest) -> ReaderRequest {
-  require @kept_count() == @count
-  claim if @count > 0 and request is :open(rest) {
-    result is :open(whole)
-      and whole.fields == rest.fields
-      and whole.route == @all() + rest.route
-      and (whole.first, whole.last) == routes.period(whole.route)
-  } else {
-    result == request
+// As much of a line as has arrived. `text` is what's left of it.
+pub type ShortenedLine { pub readonly early: EarlyWaypoints, pub text: List<u8> }
+
+pub fn ShortenedLine.new(max_waypoints: Size) -> ShortenedLine {
+  ShortenedLine { early: EarlyWaypoints { limit: max_waypoints, count: 0, parts: [] }, text: [] }
+}
+
+pub fn ShortenedLine.add(edit self, part: [u8]) {
+  @text.extend(part)
+  if take split_off_waypoints(@text) is some((waypoints, rest)) {
+    @early.add(waypoints)
+    @text = rest
   }
 
-  if @count == 0 { return request }
-  :open(query) = request else return request
-  var waypoints = List<Waypoint>()
-  waypoints.reserve(@count + query.route.size)
-  for part in @parts { waypoints.extend(part) }
+  @text = without_padding(@text)
+}
 
-  waypoints.extend(query.route)
-  :open(timelines.along(query.fields, Route(waypoints)))
+// This is only false if the line is malformed.
+pub fn ShortenedLine.is_short(self) -> Bool { @text.size <= max_shortened_size }
+
+pub fn ShortenedLine.parse(take self) -> LongQuery {
+  claim if succeeds {
+    result.early == @early and any protocol.parse(text) returned :consult(:open(parsed)) {
+      text == @text and parsed == result.rest
+    }
+  }
+
+  :consult(:open(rest)) = protocol.parse(@text) else panic("only queries are shortened")
+  LongQuery { early: take @early, rest }
+}
+
+// A well-formed query, whose route is only put together once it has been given room. `rest` lacks
+// the early waypoints, so it never leaves this module.
+pub type LongQuery { early: EarlyWaypoints, rest: Query }
+
+pub fn LongQuery.waypoint_count(self) -> Size { @early.count + @rest.route.size }
+
+pub fn LongQuery.whole(self) -> Query {
+  require @early.kept_count() == @early.count
+  claim result.route.size == @waypoint_count()
+  claim if @early.count > 0 {
+    result.fields == @rest.fields
+      and result.route == @early.all() + @rest.route
+      and (result.first, result.last) == routes.period(result.route)
+  } else {
+    result == @rest
+  }
+
+  if @early.count == 0 { return @rest }
+  var waypoints = List<Waypoint>()
+  waypoints.reserve(@waypoint_count())
+  for part in @early.parts { waypoints.extend(part) }
+
+  waypoints.extend(@rest.route)
+  timelines.along(@rest.fields, Route(waypoints))
 }
 
 // The last whole waypoint stays in the line, to be compared with the next. So does anything that's

@@ -1,23 +1,26 @@
 import ./rejection { Rejection }
 
-type Outcome = request(ReaderRequest) | rejected(Rejection)
+type Outcome = query(Query) | rejected(Rejection)
 
-fn outcome(line: [u8], early: EarlyWaypoints) -> Outcome {
-  parsed = protocol.parse(line) catch rejection { return :rejected(rejection) }
-  :consult(request) = parsed else panic("that's a query")
-  :request(early.restore(request))
+fn outcome_of(read: fn() -> Query fails Rejection) -> Outcome {
+  :query(read() catch rejection { return :rejected(rejection) })
+}
+
+fn parse_whole(line: [u8]) -> Query {
+  :consult(:open(query)) = protocol.parse(line) else panic("that's a query")
+  query
 }
 
 // Returns the outcome, which has to be the same as for the whole line.
 fn read_in_parts(line: [u8], part_size: Int) -> Outcome {
-  expected = outcome(line, EarlyWaypoints(0))
-  var early = EarlyWaypoints(99), left = List<u8>()
+  expected = outcome_of(() => parse_whole(line))
+  var shortened = ShortenedLine(99)
   for part in line.chunks(part_size) {
-    left = early.shorten(concat([left, part]))
-    expect left.size <= max_shortened_size or expected is :rejected(_)
+    shortened.add(part)
+    expect shortened.is_short() or expected is :rejected(_)
   }
 
-  expect outcome(left, early) == expected
+  expect outcome_of(() => shortened.parse().whole()) == expected
   expected
 }
 
@@ -81,12 +84,12 @@ test "the longest valid words are shortened enough" {
   fields = List.filled_by(32, i => "f".repeat(30) + i.zero_pad(2)).join(",")
   number = "+{"0".repeat(9000)}1.{"0".repeat(9000)}e+000"
   waypoints = List.filled_by(4, hour => "{number},{number}@2027-01-07T0{hour}:30Z")
-  expect read_in_parts("ROUTE {fields} {waypoints.join("\t \r".repeat(12_000))}", 9000)
-    is :request(_)
+  expect read_in_parts("ROUTE {fields} {waypoints.join("\t \r".repeat(12_000))}", 9000) is :query(_)
 }
 
 test "waypoints past the limit are counted, and none is kept" {
-  var early = EarlyWaypoints(1)
-  _ = early.shorten(queries[1])
+  var line = ShortenedLine(1)
+  line.add(queries[1])
+  early = line.early
   expect early.count == 2 and early.kept_count() == 0 and early.parts.is_empty()
 }

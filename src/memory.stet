@@ -5,6 +5,7 @@
 import runtime
 import server/slots
 import ./declaration { max_fields, max_leads }
+import ./grid { max_points }
 import ./rejection { Rejection }
 
 // Each is this percentage of the limit, less `kept_size`.
@@ -35,6 +36,15 @@ pub fn room_under(ceiling: Ceiling) -> Int {
 }
 
 pub fn is_full() -> Bool { room_under(:new_piece) < 0 }
+
+// Reading and saving a piece briefly takes many times the memory that it keeps. For the largest,
+// this covers the longest line too.
+const work_per_value = 36
+
+// A line is taken to have a value for every two bytes, up to the most that a piece can have.
+pub fn needed_for_line(line_size: Size) -> Size {
+  min(line_size.ceil_div(2), max_points) * work_per_value
+}
 
 // A waypoint has 12 bytes, and a list's memory is rounded up.
 pub const bytes_per_waypoint = 16

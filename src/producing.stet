@@ -68,6 +68,8 @@ fn read_piece(numbers: Str) -> Piece {
     or (fails :full and memory.is_full returned true)
     or fails :busy
 
+  // The line's hold only covers the work on it, under a higher ceiling. Pieces stop at this one, so
+  // that there's still room to commit the runs that they complete.
   if memory.is_full() { fail Rejection.full }
 
   cores.compute(() => arguments.piece(numbers) else fail Rejection.bad_value)

@@ -5,8 +5,8 @@ import tasks
 import server/auth_throttle
 import server/config
 import server/listener
+import ./intake { Line }
 import ./line_holds { LineHold, LineHolds }
-import ./lines { Line }
 import ./memory
 import ./producing
 import ./protocol
@@ -47,7 +47,7 @@ pub fn handle_connection(edit connection: listener.Connection, tokens: config.To
     is_producer = session.producer is not none
     line = wait_for_client(
       edit session,
-      () => lines.read(edit connection, is_producer, line_hold),
+      () => intake.next_line(edit connection, is_producer, line_hold),
     ) catch :too_long {
       session.admit()  // With no room, even this request gets `busy`.
       fail listener.EndReason.too_long
@@ -102,20 +102,24 @@ fn Session.respond(edit self, socket: net.Conn, tokens: config.Tokens, line: Lin
 
   // What's carried out is the request on this line.
   claim before producing.respond(_, request, date) {
-    date == line.date and any protocol.parse(text) returned :produce(parsed) {
-      text == line.bytes and parsed == request
+    line is :whole(bytes, line_date)
+      and date == line_date
+      and any protocol.parse(text) returned :produce(parsed) { text == bytes and parsed == request }
+  }
+
+  claim before reading.respond(_, request) {
+    match line {
+      :whole(bytes, _) => any protocol.parse(text) returned :consult(parsed) {
+        text == bytes and parsed == request
+      }
+      :long_query(query) => request == :open(query.whole())
+      :rejected(_) => false
     }
   }
 
   // No part of a line that was refused is carried out.
-  claim if line.refusal is not none {
+  claim if line is :rejected(_) {
     fails and producing.respond never called and reading.respond never called
-  }
-
-  claim before reading.respond(_, request) {
-    any protocol.parse(text) returned :consult(parsed) {
-      text == line.bytes and line.early_waypoints.restore(parsed) == request
-    }
   }
 
   // No route is opened until the share has given room for all of its waypoints.
@@ -136,13 +140,34 @@ fn Session.respond(edit self, socket: net.Conn, tokens: config.Tokens, line: Lin
   claim @is_admitted() or fails listener.EndReason.full or fails :bad_token or fails :try_later
 
   @reader.unpin_if_expired(Clock.monotonic())
-  parsed_request = line.request() catch rejection {
+  match line {
+    :whole(bytes, date) => @carry_out(socket, tokens, bytes, date)
+    :long_query(query) => {
+      @admit()
+      @hold_route(query.waypoint_count())
+      reading.respond(edit @reader, :open(query.whole()))
+    }
+    :rejected(reason) => {
+      @admit()
+      fail reason
+    }
+  }
+}
+
+fn Session.carry_out(
+  edit self,
+  socket: net.Conn,
+  tokens: config.Tokens,
+  line: [u8],
+  date: MonotonicTime,
+) -> Reply {
+  parsed_request = protocol.parse(line) catch rejection {
     @admit()
     fail rejection
   }
 
   if parsed_request is not :sign_in(_) { @admit() }
-  match parsed_request {
+  match take parsed_request {
     :sign_in(token) => {
       name = token_owner(socket, tokens, token)
       @producer = name
@@ -152,11 +177,11 @@ fn Session.respond(edit self, socket: net.Conn, tokens: config.Tokens, line: Lin
     }
     :produce(request) => {
       producer = @producer else fail Rejection.not_signed_in
-      :text(producing.respond(producer, request, line.date))
+      :text(producing.respond(producer, request, date))
     }
     :consult(request) => {
-      if request is :open(query) { @hold_route(line.early_waypoints.count + query.route.size) }
-      reading.respond(edit @reader, line.early_waypoints.restore(request))
+      if request is :open(query) { @hold_route(query.route.size) }
+      reading.respond(edit @reader, request)
     }
   }
 }
