@@ -39,11 +39,18 @@ pub spec fn Choice.allows(self, term: Int, id: RunId, hour: Hour) -> Bool {
     }
 }
 
+// With no choice, every run comes under the first term, so the order is the pin's own.
+claim every id: RunId {
+  every hour: Hour { everything.allows(0, id, hour) }
+}
+
 // Returns the position of the first term that matches the run, whatever its window, or none if the
 // run is left out.
 pub fn Choice.first_term(self, id: RunId) -> Size? {
   claim if result is some(first) { @selects(first, id) }
-  claim every earlier in 0..(result else @terms.size) { not @selects(earlier, id) }
+  claim every term in 0..@terms.size {
+    if @selects(term, id) { result is some(first) and first <= term }
+  }
 
   if @leaves_out(id) { return none }
   @terms.find_where(term => term.selector.matches(id))
@@ -52,7 +59,9 @@ pub fn Choice.first_term(self, id: RunId) -> Size? {
 // Like `first_term`, but the run's own hour has to be in the term's window too.
 pub fn Choice.first_term_at(self, id: RunId, hour: Hour) -> Size? {
   claim if result is some(first) { @allows(first, id, hour) }
-  claim every earlier in 0..(result else @terms.size) { not @allows(earlier, id, hour) }
+  claim every term in 0..@terms.size {
+    if @allows(term, id, hour) { result is some(first) and first <= term }
+  }
 
   if @leaves_out(id) { return none }
   @terms.find_where(term => term.has_lead(hour - id.issued) and term.selector.matches(id))

@@ -47,45 +47,65 @@ pub fn Lineup.chosen_runs(self, choice: Choice) -> List<Frozen<Run>> {
     }
   }
 
-  @ranked(choice, id => choice.first_term(id))
-    .filter(entry => entry.term < choice.terms.size)
-    .map(entry => @runs[entry.position])
+  @ranked(id => choice.first_term(id)).chosen.map(entry => @runs[entry.position])
 }
 
-// A run's position in its lineup, and its first term's in a choice. If it has no term, that's the
-// number of terms.
+// A run's position in its lineup, and its first term's in a choice.
 data Ranked { position: Size, term: Size }
 
-// It has each run once, in the order of their terms, and then in the lineup's.
-spec fn Lineup.is_ranking(self, ranking: [Ranked]) -> Bool {
-  (every entry in ranking { entry.position < @runs.size })
-    and (every position in 0..@runs.size {
-      any entry in ranking { entry.position == position }
+// `left_out` has the positions of the runs that have no term.
+data Ranking { chosen: List<Ranked>, left_out: List<Size> }
+
+// Each run is in the right list, and the chosen ones are in the order of their terms, and then in
+// the lineup's.
+spec fn Lineup.is_ranking(self, ranking: Ranking, term_of: pure fn(RunId) -> Size?) -> Bool {
+  Ranking { chosen, left_out } = ranking
+  (every entry in chosen {
+    entry.position < @runs.size and term_of(@runs[entry.position].id) == entry.term
+  })
+    and (every position in left_out { position < @runs.size })
+    and (every position, run in @runs {
+      match term_of(run.id) {
+        some(term) => chosen.has(Ranked { position, term })
+        none => left_out.has(position)
+      }
     })
-    and every later in 0..ranking.size {
+    and every later in 0..chosen.size {
       every earlier in 0..later {
-        (entry, next) = (ranking[earlier], ranking[later])
+        (entry, next) = (chosen[earlier], chosen[later])
         entry.term < next.term or (entry.term == next.term and entry.position < next.position)
       }
     }
 }
 
-fn Lineup.ranked(self, choice: Choice, term_of: pure fn(RunId) -> Size?) -> List<Ranked> {
-  claim @is_ranking(result)
-  claim every entry in result {
-    entry.term == (term_of(@runs[entry.position].id) else choice.terms.size)
+fn Lineup.ranked(self, term_of: pure fn(RunId) -> Size?) -> Ranking {
+  claim @is_ranking(result, term_of)
+
+  var chosen = List<Ranked>(), left_out = List<Size>()
+  chosen.reserve(@runs.size)
+  left_out.reserve(@runs.size)
+  for position, run in @runs {
+    invariant every entry in chosen { entry.position < position }
+    invariant every later in 0..chosen.size {
+      every earlier in 0..later { chosen[earlier].position < chosen[later].position }
+    }
+
+    invariant every seen in 0..position {
+      if term_of(@runs[seen].id) is some(term) { chosen.has(Ranked { position: seen, term }) }
+    }
+
+    match term_of(run.id) {
+      some(term) => chosen.push(Ranked { position, term })
+      none => left_out.push(position)
+    }
   }
 
-  var ranking = List.filled_by(@runs.size, position => {
-    Ranked { position, term: term_of(@runs[position].id) else choice.terms.size }
-  })
-
-  ranking.sort_by_int(entry => entry.term)
-  ranking
+  chosen.sort_by_int(entry => entry.term)
+  Ranking { chosen, left_out }
 }
 
-fn Lineup.ranked_at(self, choice: Choice, hour: Hour) -> List<Ranked> {
-  @ranked(choice, id => choice.first_term_at(id, hour))
+fn Lineup.ranked_at(self, choice: Choice, hour: Hour) -> Ranking {
+  @ranked(id => choice.first_term_at(id, hour))
 }
 
 pub type Gap =
@@ -196,61 +216,46 @@ pub fn Lineup.readings(
 fn Lineup.chosen_reading(
   self,
   choice: Choice,
-  ranking: [Ranked],
+  ranking: Ranking,
   field: Name,
   place: Place,
   hour: Hour,
 ) -> Reading {
-  proved require @is_ranking(ranking)
-  proved require every entry in ranking {
-    entry.term == (choice.first_term_at(@runs[entry.position].id, hour) else choice.terms.size)
-  }
-
+  proved require @is_ranking(ranking, id => choice.first_term_at(id, hour))
   claim @follows_choice(result, choice, field, place, hour)
 
-  for done, entry in ranking {
+  for done, entry in ranking.chosen {
     // No run that's earlier in the ranking could give the value.
-    invariant every tried in ranking[..done] {
+    invariant every tried in ranking.chosen[..done] {
       not covers(@runs[tried.position].value, field, place, hour)
     }
 
     run = @runs[entry.position]
     found = sample(run.value, field, place, hour) else continue
 
-    // Any other run that could give the value comes later in the ranking.
+    // Any other chosen run that could give the value comes later in the ranking.
     prove every position, other in @runs {
-      if covers(other.value, field, place, hour) {
-        term = choice.first_term_at(other.id, hour) else choice.terms.size
+      if covers(other.value, field, place, hour)
+          and choice.first_term_at(other.id, hour) is some(term) {
         entry.term < term or (entry.term == term and entry.position <= position)
       }
     }
 
-    prove if entry.term < choice.terms.size {
-      choice.allows(entry.term, run.id, hour)
-        and @is_first_choice(run.value, choice, field, place, hour)
-    }
+    prove choice.allows(entry.term, run.id, hour)
+      and @is_first_choice(run.value, choice, field, place, hour)
+    return :value(run.id, found)
+  }
 
-    return if entry.term < choice.terms.size { :value(run.id, found) } else { :gap(:not_chosen) }
+  for position in ranking.left_out {
+    if sample(@runs[position].value, field, place, hour) is not none { return :gap(:not_chosen) }
   }
 
   :gap(@explain_gap(field, place))
 }
 
-// The reading when every run is allowed.
-pub fn Lineup.reading(self, field: Name, place: Place, hour: Hour) -> Reading {
-  claim (result is :gap(_)) == every run in @runs { not covers(run.value, field, place, hour) }
-
-  // The whole value comes from the run that it names, and no preferred run could have given one.
-  claim if result is :value(source, found) {
-    any run in @runs {
-      run.id == source and sample(run.value, field, place, hour) == found and every other in @runs {
-        not (is_preferred(other.value, run.value) and covers(other.value, field, place, hour))
-      }
-    }
-  }
-
-  claim if result is :value(_, found) and field == runs.rain { found.amount >= 0 }
-  claim if result is :gap(gap) { @is_true_reason(gap, field, place) }
+// The same with no choice. It's kept apart for speed, since it needs no ranking.
+fn Lineup.reading(self, field: Name, place: Place, hour: Hour) -> Reading {
+  claim @follows_choice(result, choices.everything, field, place, hour)
 
   for run in @runs {
     if sample(run.value, field, place, hour) is some(found) { return :value(run.id, found) }
