@@ -118,11 +118,8 @@ pub fn Reader.check_may_open(self) {
     fails :too_many_cursors
   }
 
-  (@pin else fail Rejection.no_pin).check_cursor_limit()
-}
-
-fn Pin.check_cursor_limit(self) {
-  if @cursors.size >= max_cursors { fail Rejection.too_many_cursors }
+  pin = @pin else fail Rejection.no_pin
+  if pin.cursors.size >= max_cursors { fail Rejection.too_many_cursors }
 }
 
 pub data Opened { id: Int, hour_count: Int }
@@ -140,8 +137,8 @@ pub fn Reader.open(edit self, take query: Query) -> Opened {
       and @keeps_cursors_but(result.id, old self)
   }
 
-  edit pin = @pin else fail Rejection.no_pin
-  pin.check_cursor_limit()
+  @check_may_open()
+  edit pin = @pin else panic("a reader who may open a cursor has a pin")
   @last_cursor_id += 1
   cursor = Cursor(query, pin.choice)
   opened = Opened { id: @last_cursor_id, hour_count: cursor.hours_left() }

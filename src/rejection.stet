@@ -24,7 +24,7 @@ pub type Rejection =
   | committed   // The run can no longer be changed.
   | full        // The server has too many runs, or they take too much of its memory.
   | not_saved   // There's no room to begin or commit a run. A failing disk gives this word too.
-  | busy        // Other requests have the room that this one needs, or the server is stopping.
+  | busy        // A line is crowded out, a route doesn't fit the share, or work was cut short.
   | no_pin      // Nothing was pinned, or the pin has ended.
   | no_cursor
   | too_many_cursors

@@ -15,10 +15,10 @@ pub type Reply = text(Text) | rows(PackedBatch)
 // rows are packed into an eighth of their text's size, and are written out as they're sent.
 pub type PackedBatch { fields: Fields, sources: List<Text>, rows: List<PackedRow>, is_last: Bool }
 
-data PackedRow { hour: Hour, place: Place, cells: List<Cell> }
+data PackedRow { hour: Hour, place: Place, readings: List<PackedReading> }
 
 // `source` is a position in `sources`.
-type Cell = value(source: u16, first_lead: u16, last_lead: u16, amount: i32) | gap(Gap)
+type PackedReading = value(source: u16, first_lead: u16, last_lead: u16, amount: i32) | gap(Gap)
 
 pub fn listing(lines: [Text]) -> Text {
   var reply = "OK {lines.size}"
@@ -32,7 +32,7 @@ pub fn batch(fetched: Batch) -> Reply {
   rows = fetched.rows.map(row => PackedRow {
     hour: row.hour,
     place: row.place,
-    cells: row.readings.map(reading => pack(reading, edit positions)),
+    readings: row.readings.map(reading => pack(reading, edit positions)),
   })
 
   sources = positions.map((run, _) => run.text())
@@ -40,7 +40,7 @@ pub fn batch(fetched: Batch) -> Reply {
 }
 
 // The largest amount is a wind's speed, which is under 1,500,000,000 thousandths.
-fn pack(reading: Reading, edit positions: Map<RunId, u16>) -> Cell {
+fn pack(reading: Reading, edit positions: Map<RunId, u16>) -> PackedReading {
   match reading {
     :gap(gap) => :gap(gap)
     :value(run, sample) => {
@@ -72,13 +72,13 @@ pub fn Reply.write<E>(self, send: fn(Str) fails E) {
 
 fn PackedBatch.row_text(self, row: PackedRow) -> Text {
   var line = "{hours.format(row.hour)} {row.place.text()}"
-  for f, field in @fields { line.add(" {field}={@cell_text(row.cells[f])}") }
+  for f, field in @fields { line.add(" {field}={@reading_text(row.readings[f])}") }
 
   line
 }
 
-fn PackedBatch.cell_text(self, cell: Cell) -> Text {
-  match cell {
+fn PackedBatch.reading_text(self, reading: PackedReading) -> Text {
+  match reading {
     :gap(gap) => "gap:{gap.name}"
     :value(source, first_lead, last_lead, amount) => {
       last = if last_lead == first_lead { "" } else { "..{last_lead}" }

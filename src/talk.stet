@@ -22,7 +22,9 @@ pub const options: listener.Options = listener.Options {
   request_read_timeout: 2m,
   shutdown_timeout: 4s,
   files_per_connection: 0,
-  memory_per_connection: 2 << 20,  // a reader's cursors and its largest reply
+  // This covers a reader's cursors and its largest reply. The listener gives connections only half
+  // of the memory limit, so there's one for each 4 MB of it.
+  memory_per_connection: 2 << 20,
 }
 
 type Session { producer: Text? = none, seat: Seat? = none, reader: Reader, route_hold: RouteHold }
