@@ -83,7 +83,6 @@ fn Lineup.ranked(self, term_of: pure fn(RunId) -> Size?) -> Ranking {
 
   var chosen = List<Ranked>(), left_out = List<Size>()
   chosen.reserve(@runs.size)
-  left_out.reserve(@runs.size)
   for position, run in @runs {
     invariant every entry in chosen { entry.position < position }
     invariant every later in 0..chosen.size {
