@@ -4,7 +4,7 @@ Some never read theirs. The rest get their rows, and a producer can do all that 
 import random
 
 from support.crowds import Reader, fetching, until_not_busy
-from support.loads import ISSUED, STATIONS
+from support.loads import ISSUED, MAX_POINTS, STATIONS
 from support.loads import commit_fillers, commit_wide_run, filler, grid_of, load_stations
 from support.server import Client, new_server
 
@@ -14,7 +14,7 @@ rng = random.Random(2027)
 def largest_piece_that_fits(producer):
     """Returns a PUT that has just got OK, if there's any."""
     largest = None
-    for point_count in [10_000, 30_000, 100_000, 300_000, 1_000_000, 2_000_000]:
+    for point_count in [10_000, 30_000, 100_000, 300_000, 1_000_000, MAX_POINTS]:
         run = f"p{point_count}@{ISSUED}"
         producer.ask(f"BEGIN {run} {grid_of(point_count)} hours=0 fields=t")
         put = f"PUT {run} t 0 {'-999999.999 ' * point_count}"

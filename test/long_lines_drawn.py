@@ -6,7 +6,7 @@ import random
 from concurrent.futures import ThreadPoolExecutor
 
 from support.crowds import until_not_busy
-from support.loads import ISSUED, commit_fillers, grid_of
+from support.loads import ISSUED, MAX_POINTS, commit_fillers, grid_of
 from support.server import Client, new_server
 
 rng = random.Random(2027)
@@ -15,7 +15,7 @@ MAX_LINE = 32 << 20
 
 def drawn_request(producer, run):
     """Returns a line, and the replies that it may get."""
-    point_count = rng.choice([2_000_000, int(2 ** rng.uniform(10, 20.9))])
+    point_count = rng.choice([MAX_POINTS, int(2 ** rng.uniform(10, 20.9))])
     numbers = rng.choice(["0 ", "273.15 ", "-999999.999 ", "-000999999.999  "]) * point_count
     producer.reply_to(f"ABORT {run}")
     producer.ask(f"BEGIN {run} {grid_of(point_count)} hours=0 fields=t")

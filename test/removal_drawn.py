@@ -3,7 +3,7 @@
 import random
 
 from support.emptying import check_emptying
-from support.loads import ISSUED, LONG_FIELDS, Loader, grid_of
+from support.loads import ISSUED, LONG_FIELDS, LONG_FIELDS_TEXT, Loader, grid_of
 
 rng = random.Random(2027)
 
@@ -34,7 +34,7 @@ def fill():
         else:
             waiting.append(run)
 
-    largest = f"{grid_of(1)} hours=0..511 fields={','.join(LONG_FIELDS)}"
+    largest = f"{grid_of(1)} hours=0..511 fields={LONG_FIELDS_TEXT}"
     begins = [f"BEGIN {run} {largest}" for run in names]
     for request in [f"COMMIT {run}" for run in waiting] + begins:
         reply = producer.reply_to(request)

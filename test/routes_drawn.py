@@ -4,7 +4,7 @@ that fit in the share open, and a producer can then load what it could without t
 import random
 from concurrent.futures import ThreadPoolExecutor
 
-from support.loads import ISSUED, commit_fillers, grid_of
+from support.loads import ISSUED, MAX_POINTS, commit_fillers, grid_of
 from support.routes import LONG, Traveler, route, share
 from support.server import Client, new_server
 
@@ -21,7 +21,7 @@ def has_room(producer, point_count):
 
 def largest_piece(producer):
     """It's 1 MB of work short of the most that fits, since memory is only measured roughly."""
-    fits, too_large = 0, 2_000_000
+    fits, too_large = 0, MAX_POINTS
     while too_large - fits > 5000:
         middle = (fits + too_large) // 2
         fits, too_large = (middle, too_large) if has_room(producer, middle) else (fits, middle)

@@ -10,6 +10,8 @@ WIDE = f"{'w' * 32}@{ISSUED}"
 STATIONS = f"{'s' * 32}@{ISSUED}"
 LARGE = f"large@{ISSUED}"
 
+MAX_POINTS = 2_000_000
+
 # The most fields, with the longest names, and then as a request has them.
 LONG_FIELDS = [f"{'f' * 30}{i:02}" for i in range(32)]
 LONG_FIELDS_TEXT = ",".join(LONG_FIELDS)
@@ -29,7 +31,7 @@ def largest_grid(south=0):
 
 def largest_values(value):
     """The text of a piece that has this value at each point of the largest grid."""
-    return f"{value} " * 2_000_000
+    return f"{value} " * MAX_POINTS
 
 
 def send_run(producer, run, grid, leads, fields, numbers):
